@@ -31,6 +31,10 @@ pub fn Family.new(sex: Sex) -> Family {
 
 pub fn Family.size(self) -> Size { @places.size }
 
+pub fn Family.generations(self) -> Int {
+  @places.map(place => place.generation + 1).max() else panic("a family has a founder")
+}
+
 // Adds the youngest child of `parent` and their spouse, and returns the child's place.
 pub fn Family.add_child(edit self, parent: Int, sex: Sex) -> Int {
   require 0 <= parent < @places.size
