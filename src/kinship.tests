@@ -1,0 +1,91 @@
+import random
+import ./grow
+import ./samples
+
+fn said(from: Int, to: Int) -> Text {
+  Kinship(samples.four_generations()).words(from, to).map(word => word.text()).join(", ")
+}
+
+expect said(7, 4) == "aunt" and said(7, 5) == "uncle" and said(5, 9) == "nephew"
+expect said(7, 10) == "cousin" and said(12, 13) == "second cousin"
+expect said(12, 1) == "great-grandfather" and said(12, 6) == "great-uncle"
+expect said(3, 4) == "sister-in-law" and said(8, 3) == "mother-in-law"
+expect said(2, 6) == "brother, younger brother"
+expect said(3, 5) == "" and said(7, 11) == "" and said(7, 7) == ""
+
+test "two steps go through a relative whom the first word fits" {
+  kinship = Kinship(samples.four_generations())
+  father = Tie.parent.word_for(:male)
+  cousins_father = Phrase { via: Tie.cousin.word_for(:female), word: father }
+  expect kinship.family.places_where(to => kinship.describes(7, cousins_father, to)) == [5]
+
+  sisters_father = Phrase { via: Tie.sibling.word_for(:female), word: father }
+  expect kinship.describes(9, sisters_father, 2)
+  expect not kinship.describes(7, sisters_father, 2)  // She only has a brother.
+}
+
+// The model finds relatives as a genealogist does, by counting the generations from each of two
+// people up to their nearest common ancestor. It knows nothing of routes.
+
+// Lists the generations above a person, starting with their own, each as its people.
+fn ancestry(family: Family, place: Int) -> List<List<Int>> {
+  var rows: List<List<Int>> = [[place]], at = place
+  while family.places[at].origin is :child_of(parent) {
+    rows.push([parent, partner(family, parent) else panic("parents are married")])
+    at = parent
+  }
+
+  rows
+}
+
+fn partner(family: Family, place: Int) -> Int? {
+  if family.places[place].origin is :spouse_of(other) { return other }
+  family.places.find_where(other => other.origin == :spouse_of(place))
+}
+
+fn degrees(family: Family, from: Int?, to: Int?) -> (Int, Int)? {
+  for up, mine in ancestry(family, try from) {
+    for down, theirs in ancestry(family, try to) {
+      if mine.any(ancestor => theirs.has(ancestor)) { return (up, down) }
+    }
+  }
+
+  none
+}
+
+fn model(family: Family, from: Int, tie: Tie, to: Int) -> Bool {
+  blood = degrees(family, from, to) else (-1, -1)
+  to_their_spouse = degrees(family, from, partner(family, to)) else (-1, -1)
+  from_my_spouse = degrees(family, partner(family, from), to) else (-1, -1)
+  match tie {
+    :parent => blood == (1, 0)
+    :child => blood == (0, 1)
+    :sibling => blood == (1, 1)
+    :spouse => partner(family, from) == to
+    :grandparent => blood == (2, 0)
+    :grandchild => blood == (0, 2)
+    :aunt_or_uncle => blood == (2, 1) or to_their_spouse == (2, 1)
+    :niece_or_nephew => blood == (1, 2) or from_my_spouse == (1, 2)
+    :cousin => blood == (2, 2)
+    :parent_in_law => from_my_spouse == (1, 0)
+    :child_in_law => to_their_spouse == (0, 1)
+    :sibling_in_law => from_my_spouse == (1, 1) or to_their_spouse == (1, 1)
+    :great_grandparent => blood == (3, 0)
+    :great_grandchild => blood == (0, 3)
+    :great_aunt => blood == (3, 1) or to_their_spouse == (3, 1)
+    :great_niece => blood == (1, 3) or from_my_spouse == (1, 3)
+    :second_cousin => blood == (3, 3)
+    :older_sibling => blood == (1, 1) and to < from
+    :younger_sibling => blood == (1, 1) and to > from
+  }
+}
+
+test "every pair is related as a genealogist would say" (seed: u32, generations: grow.Generations) {
+  var rng = random.new(seed)
+  kinship = Kinship(grow.family(edit rng, generations, 12, 18))
+  for from in 0..kinship.family.size() {
+    for to in 0..kinship.family.size() {
+      expect kinship.ties[from][to] == Tie.all.filter(tie => model(kinship.family, from, tie, to))
+    }
+  }
+}
