@@ -1,0 +1,42 @@
+// What a puzzle tells its solver, and what it means for an answer to fit.
+import ./family { Sex }
+import ./kinship { Kinship }
+import ./words { Phrase }
+
+// A guest is known by their index, which says nothing about their place.
+pub data Guest { name: Text, sex: Sex }
+
+// `baby` is a guest, and `cradle` is the place that's marked for them.
+pub data Party { kinship: Kinship, guests: List<Guest>, baby: Int, cradle: Int }
+
+// The speaker says "SUBJECT is my PHRASE".
+pub data Remark { speaker: Int, subject: Int, phrase: Phrase }
+
+pub fn Party.size(self) -> Size { @guests.size }
+
+pub fn Remark.mentions(self, guest: Int) -> Bool { guest == @speaker or guest == @subject }
+
+// Returns the other person in a remark that mentions `guest`.
+pub fn Remark.other(self, guest: Int) -> Int {
+  if guest == @speaker { @subject } else { @speaker }
+}
+
+// Whether the sheet allows an answer, which gives each guest's place.
+pub fn Party.fits(self, remarks: [Remark], answer: [Int]) -> Bool {
+  places = @kinship.family.places
+  answer.size == @guests.size
+    and places.size == @guests.size
+    and (every guest in 0..answer.size {
+      0 <= answer[guest] < places.size and places[answer[guest]].sex == @guests[guest].sex
+    })
+    and (every guest in 0..answer.size {
+      every other in 0..answer.size { guest == other or answer[guest] != answer[other] }
+    })
+    and answer.get(@baby) == @cradle
+    and (remarks.all(remark => {
+      0 <= remark.speaker < answer.size
+        and 0 <= remark.subject < answer.size
+        and remark.speaker != remark.subject
+        and @kinship.describes(answer[remark.speaker], remark.phrase, answer[remark.subject])
+    }))
+}
