@@ -5,8 +5,18 @@ import ./party { Party, Remark }
 // Holds the place of each guest who has one so far.
 pub data Board { placed: List<Int?> }
 
+pub spec fn Board.agrees_with(self, answer: [Int]) -> Bool {
+  @placed.size == answer.size
+    and every guest in 0..answer.size { @placed[guest] is none or @placed[guest] == answer[guest] }
+}
+
 // Returns the board with only the baby on it.
 pub fn Board.new(party: Party) -> Board {
+  claim result.placed.size == party.size()
+  claim every guest in 0..party.size() {
+    result.placed[guest] is none or (guest == party.baby and result.placed[guest] == party.cradle)
+  }
+
   var placed = List<Int?>()
   placed.grow_to(party.size(), none)
   placed[party.baby] = party.cradle
@@ -37,8 +47,21 @@ pub fn Board.allows(self, party: Party, remark: Remark, guest: Int, place: Int) 
 
 // Returns the places that these remarks leave for the guest.
 pub fn Board.options(self, party: Party, remarks: [Remark], guest: Int) -> List<Int> {
+  // No place is ruled out that the guest has in any answer.
+  claim every answer: List<Int> {
+    if party.fits(remarks, answer) and @agrees_with(answer) and 0 <= guest < answer.size {
+      result.has(answer[guest])
+    }
+  }
+
   var found = List<Int>()
   for place in 0..party.size() {
+    invariant every answer: List<Int> {
+      if party.fits(remarks, answer) and @agrees_with(answer) and 0 <= guest < answer.size {
+        answer[guest] >= place or found.has(answer[guest])
+      }
+    }
+
     if @is_open(party, guest, place)
         and remarks.all(remark => @allows(party, remark, guest, place)) {
       found.push(place)
@@ -53,6 +76,12 @@ pub data Step { guest: Int, place: Int, cited: List<Int> }
 
 // Returns the easiest step that can be taken now, or none if the board is full or stuck.
 pub fn Board.next_step(self, party: Party, remarks: [Remark]) -> Step? {
+  claim every answer: List<Int> {
+    if party.fits(remarks, answer) and @agrees_with(answer) and result is some(step) {
+      answer.get(step.guest) == step.place
+    }
+  }
+
   var steps = List<Step>()
   for guest, known in @placed {
     if known is none and @options(party, remarks, guest) is [place] {
@@ -82,6 +111,13 @@ fn Board.effort(self, remark: Remark, guest: Int) -> Int {
 
 // Takes every step that the remarks allow, and returns them in order.
 pub fn Board.fill(edit self, party: Party, remarks: [Remark]) -> List<Step> {
+  claim @placed.size == old @placed.size
+  claim every answer: List<Int> {
+    if party.fits(remarks, answer) and (old self).agrees_with(answer) {
+      @agrees_with(answer) and every step in result { answer.get(step.guest) == step.place }
+    }
+  }
+
   var steps = List<Step>()
   while @next_step(party, remarks) is some(step) {
     @placed[step.guest] = step.place
@@ -92,3 +128,15 @@ pub fn Board.fill(edit self, party: Party, remarks: [Remark]) -> List<Step> {
 }
 
 pub fn Board.is_full(self) -> Bool { @placed.all(entry => entry is not none) }
+
+// Returns each guest's place, once they all have one.
+pub fn Board.answer(self) -> List<Int>? {
+  claim if result is some(answer) {
+    answer.size == @placed.size
+      and every guest in 0..answer.size { @placed[guest] == answer[guest] }
+  }
+
+  var places = List<Int>()
+  for entry in @placed { places.push(try entry) }
+  places
+}

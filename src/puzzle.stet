@@ -1,0 +1,28 @@
+// A finished puzzle. The only way to make one is to solve it from what the sheet shows, so whatever
+// chose the remarks needn't be trusted.
+import ./board { Board, Step }
+import ./party { Party, Remark }
+
+pub type Puzzle {
+  pub readonly party: Party,
+  pub readonly remarks: List<Remark>,
+  pub readonly steps: List<Step>,
+  pub readonly answer: List<Int>,
+}
+  // Every remark is true.
+  claim @party.fits(@remarks, @answer)
+  // No other answer fits.
+  claim every other: List<Int> {
+    if @party.fits(@remarks, other) { other == @answer }
+  }
+  // Each step of the key puts its guest where the answer has them.
+  claim every step in @steps { @answer.get(step.guest) == step.place }
+
+// Returns none unless the remarks lead step by step to one answer, in which they're all true.
+pub fn Puzzle.solved(take party: Party, take remarks: List<Remark>) -> Puzzle? {
+  var board = Board(party)
+  steps = board.fill(party, remarks)
+  answer = try board.answer()
+  if not party.fits(remarks, answer) { return none }
+  Puzzle { party, remarks, steps, answer }
+}
