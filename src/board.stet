@@ -2,8 +2,12 @@
 // to what a pupil can do in their head: it never tries a guess to see where it leads.
 import ./party { Party, Remark }
 
-// Holds the place of each guest who has one so far.
-pub data Board { placed: List<Int?> }
+// A beginner waits until one of a remark's two people has a place, and counts from there. An expert
+// also asks where two unplaced people could go. Both do so for an added clue, which needs it.
+pub type Solver = beginner | expert
+
+// `placed` holds the place of each guest who has one so far.
+pub data Board { placed: List<Int?>, solver: Solver }
 
 pub spec fn Board.agrees_with(self, answer: [Int]) -> Bool {
   @placed.size == answer.size
@@ -11,7 +15,7 @@ pub spec fn Board.agrees_with(self, answer: [Int]) -> Bool {
 }
 
 // Returns the board with only the baby on it.
-pub fn Board.new(party: Party) -> Board {
+pub fn Board.new(party: Party, solver: Solver) -> Board {
   claim result.placed.size == party.size()
   claim every guest in 0..party.size() {
     result.placed[guest] is none or (guest == party.baby and result.placed[guest] == party.cradle)
@@ -20,7 +24,7 @@ pub fn Board.new(party: Party) -> Board {
   var placed = List<Int?>()
   placed.grow_to(party.size(), none)
   placed[party.baby] = party.cradle
-  Board { placed }
+  Board { placed, solver }
 }
 
 pub fn Board.is_taken(self, place: Int) -> Bool { @placed.any(entry => entry == place) }
@@ -31,9 +35,14 @@ pub fn Board.is_open(self, party: Party, guest: Int, place: Int) -> Bool {
   party.kinship.family.places[place].sex == party.guests[guest].sex and not @is_taken(place)
 }
 
-// Whether the remark could be true with the guest in this place.
+fn Board.can_use(self, remark: Remark, guest: Int) -> Bool {
+  remark.mentions(guest)
+    and (@solver == :expert or remark.is_added_clue() or @placed[remark.other(guest)] is not none)
+}
+
+// Whether, as far as the solver can see, the remark could be true with the guest in this place.
 pub fn Board.allows(self, party: Party, remark: Remark, guest: Int, place: Int) -> Bool {
-  if not remark.mentions(guest) { return true }
+  if not @can_use(remark, guest) { return true }
   any other in 0..party.size() {
     other != place
       and @is_open(party, remark.other(guest), other)
@@ -105,7 +114,7 @@ fn Board.needed_remarks(self, party: Party, remarks: [Remark], guest: Int) -> Li
 
 // A remark is much harder to use while its other person has no place yet.
 fn Board.effort(self, remark: Remark, guest: Int) -> Int {
-  words = if remark.phrase.via is none { 2 } else { 3 }
+  words = if remark.has_two_steps() { 3 } else { 2 }
   if @placed[remark.other(guest)] is none { words + 5 } else { words }
 }
 

@@ -11,7 +11,7 @@ const marriage_chance = 0.75
 const parenthood_chance = 0.9
 
 // Chance alone seldom makes two whole branches alike, and they're the best part of a puzzle.
-const look_alike_chance = 0.15
+const look_alike_chance = 0.3
 
 // Returns a family of `fewest` to `most` people that has cousins in it. Its places run from the top
 // row to the bottom, and from left to right in each.
@@ -44,7 +44,9 @@ fn draw_sex(edit rng: Rng) -> Sex {
 fn draw_children(edit rng: Rng, count: Int, rows_below: Int) -> List<Branch> {
   var children = List<Branch>()
   for _ in 0..count {
-    child = if children.last() is some(elder) and rng.chance(look_alike_chance) {
+    child = if children.last() is some(elder)
+        and elder.is_married
+        and rng.chance(look_alike_chance) {
       copy elder
     } else {
       draw_branch(edit rng, rows_below)

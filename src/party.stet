@@ -14,7 +14,14 @@ pub data Remark { speaker: Int, subject: Int, phrase: Phrase }
 
 pub fn Party.size(self) -> Size { @guests.size }
 
+pub fn Remark.people(self) -> [Int; 2] { [@speaker, @subject] }
+
+pub fn Remark.has_two_steps(self) -> Bool { @phrase.via is not none }
+
 pub fn Remark.mentions(self, guest: Int) -> Bool { guest == @speaker or guest == @subject }
+
+// An added clue tells apart two siblings whose branches could be swapped.
+pub fn Remark.is_added_clue(self) -> Bool { @phrase.word.tie.usage == :age }
 
 // Returns the other person in a remark that mentions `guest`.
 pub fn Remark.other(self, guest: Int) -> Int {

@@ -1,6 +1,6 @@
 // A finished puzzle. The only way to make one is to solve it from what the sheet shows, so whatever
 // chose the remarks needn't be trusted.
-import ./board { Board, Step }
+import ./board { Board, Solver, Step }
 import ./party { Party, Remark }
 
 pub type Puzzle {
@@ -19,8 +19,8 @@ pub type Puzzle {
   claim every step in @steps { @answer.get(step.guest) == step.place }
 
 // Returns none unless the remarks lead step by step to one answer, in which they're all true.
-pub fn Puzzle.solved(take party: Party, take remarks: List<Remark>) -> Puzzle? {
-  var board = Board(party)
+pub fn Puzzle.solved(take party: Party, take remarks: List<Remark>, solver: Solver) -> Puzzle? {
+  var board = Board(party, solver)
   steps = board.fill(party, remarks)
   answer = try board.answer()
   if not party.fits(remarks, answer) { return none }
