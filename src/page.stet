@@ -1,0 +1,122 @@
+// Sets text, and stacks blocks of drawing on an A4 page. Lengths are in CSS pixels.
+import markup
+
+const page_width = 794
+const page_height = 1123
+const margin = 37
+const least_gap = 14
+const most_gap = 44
+
+pub const width = page_width - 2 * margin
+
+pub const ink = "#2b2a3a"
+pub const faint_ink = "#66657a"
+pub const accent = "#b23a5b"
+
+// A drawing whose top left corner is at 0, 0.
+pub data Block { height: Int, body: Html }
+
+pub fn Block.at(self, x: Int, y: Int) -> Html { "<g transform='translate({x} {y})'>{@body}</g>\n" }
+
+pub fn stack(blocks: [Block], gap: Int) -> Block {
+  var parts = List<Html>(), height = 0
+  for at, block in blocks {
+    if at > 0 { height += gap }
+    parts.push(block.at(0, height))
+    height += block.height
+  }
+
+  Block { height, body: "{parts}" }
+}
+
+const column_gap = 24
+pub const half_width = (width - column_gap) / 2
+
+// Runs the blocks down two columns of `half_width`, as evenly as they'll go.
+pub fn two_columns(blocks: [Block], gap: Int) -> Block {
+  height_of = List.filled_by(blocks.size + 1, cut => {
+    max(stack(blocks[..cut], gap).height, stack(blocks[cut..], gap).height)
+  })
+
+  height = height_of.min() else panic("there's a cut before the first block")
+  cut = height_of.find_last_where(each => each == height) else panic("it came from this list")
+  left = stack(blocks[..cut], gap).at(0, 0)
+  right = stack(blocks[cut..], gap).at(half_width + column_gap, 0)
+  Block { height, body: "{left}{right}" }
+}
+
+// Returns an SVG file of one page, with the blocks spread down it. If they're too tall, they
+// shrink.
+pub fn document(title: Str, blocks: [Block]) -> Text {
+  room = page_height - 2 * margin
+  spare = room - stack(blocks, 0).height
+  content = stack(blocks, (spare / max(blocks.size - 1, 1)).clamp(least_gap, most_gap))
+  scale = min(1.0, F64(room) / F64(content.height))
+  left = (F64(page_width) - F64(width) * scale) / 2.0
+  svg: Html = """
+    <svg xmlns='http://www.w3.org/2000/svg' width='210mm' height='297mm'
+      viewBox='0 0 {page_width} {page_height}' fill='{ink}'
+      font-family='Helvetica, Arial, "Liberation Sans", sans-serif'>
+    <title>{title}</title>
+    <rect width='{page_width}' height='{page_height}' fill='white'/>
+    <g transform='translate({left.to_fixed(1)} {margin}) scale({scale.to_fixed(3)})'>
+    {content.body}</g>
+    </svg>
+
+    """
+  svg.xml()
+}
+
+// Sets `text` in lines no wider than `room`, after a lead-in that's in bold.
+pub fn paragraph(text: Str, size: Int, room: Int, lead: Str = "", color: Str = ink) -> Block {
+  leading = size * 13 / 10
+  var lines = List<Html>(), bold_left = lead.words().count()
+  for at, line in wrap("{lead} {text}", bold_left, size, room) {
+    bold_count = min(bold_left, line.size)
+    bold_left -= bold_count
+    bold = line[..bold_count].map(word => word + " ").join("")
+    plain = line[bold_count..].map(word => word + " ").join("")
+    opening: Html = if bold.is_empty() { "" } else { "<tspan font-weight='bold'>{bold}</tspan>" }
+    lines.push("<text y='{at * leading + size}'>{opening}{plain}</text>")
+  }
+
+  Block {
+    height: lines.size * leading,
+    body: "<g class='paragraph' font-size='{size}' fill='{color}'>{lines}</g>",
+  }
+}
+
+// Returns the words of each line. The first `bold_count` words are in bold.
+fn wrap(text: Str, bold_count: Int, size: Int, room: Int) -> List<List<Text>> {
+  var lines = List<List<Text>>(), used = 0.0
+  for at, word in text.words().list() {
+    length = text_width(word, size) * if at < bold_count { 1.12 } else { 1.0 }
+    used += text_width(" ", size) + length
+    if lines.is_empty() or used > F64(room) {
+      lines.push([])
+      used = length
+    }
+
+    lines[lines.size - 1].push(word)
+  }
+
+  lines
+}
+
+// SVG can't wrap text, so this estimates its width in Helvetica, and errs on the wide side.
+pub fn text_width(text: Str, size: Int) -> F64 {
+  F64(text.char_list().sum(letter => hundredths_of_an_em(letter)) * size) / 100.0
+}
+
+fn hundredths_of_an_em(letter: Char) -> Int {
+  match letter {
+    'i' | 'j' | 'l' | '\'' => 23
+    ' ' | '.' | ',' | ':' | '!' | 'f' | 't' | 'I' => 28
+    'r' | '-' | '(' | ')' | '“' | '”' => 34
+    'c' | 'k' | 's' | 'v' | 'x' | 'y' | 'z' => 50
+    'm' | 'M' => 84
+    'W' => 95
+    'w' | 'A'..='Z' => 76
+    else => 56
+  }
+}
