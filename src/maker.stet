@@ -5,11 +5,13 @@ import ./board { Board, Solver }
 import ./family { Family, Sex }
 import ./grow { Generations }
 import ./kinship { Kinship }
+import ./layout
 import ./names
 import ./party { Guest, Party, Remark }
 import ./pool
 import ./puzzle { Puzzle }
 import ./swaps
+import ./tree
 import ./words { Phrase, Tie }
 
 // `people` is the fewest in three generations. A vague remark can't place anyone by itself.
@@ -21,6 +23,8 @@ pub table Level | people: Int | solver: Solver | two_steps: F64 | vague: F64 | r
 
 // All that decides which puzzle is made.
 pub data Recipe { seed: u32, generations: Generations, level: Level }
+
+pub fn Recipe.text(self) -> Text { "{@generations} generations · {@level.name} · seed {@seed}" }
 
 const fewest_two_step_remarks = 2
 const most_remarks_per_guest = 3
@@ -37,6 +41,7 @@ pub fn make(recipe: Recipe) -> Puzzle {
 fn attempt(edit rng: Rng, recipe: Recipe) -> Puzzle? {
   fewest = recipe.level.people + 4 * (recipe.generations - 3)
   family = grow.family(edit rng, recipe.generations, fewest, fewest + 2)
+  if layout.columns(family) > tree.most_columns { return none }
   (party, guest_at) = invite(edit rng, family)
 
   solver = recipe.level.solver
