@@ -7,7 +7,7 @@ import ./sheet
 
 // Makes a kinship puzzle: an SVG sheet with an empty family tree, and remarks that fill it in.
 data Options {
-  generations: Generations = 3,  // how many generations: 3 or 4
+  generations: Generations = 3,  // how many rows the tree has
   level: Level = :medium,        // how hard the puzzle is
   seed: u32?,                    // make the puzzle with this number, and not a random one
   out: cli.File?,                // save the sheet here, and don't print it

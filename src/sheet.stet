@@ -17,7 +17,7 @@ pub fn draw(recipe: Recipe, party: Party, remarks: [Remark]) -> Text {
     tree.draw(party, _ => ""),
     page.stack(Sex.all.map(sex => name_list(party, sex)), 6),
     bubbles(party, remarks),
-    definitions(remarks),
+    definitions(remarks, size: if recipe.generations == 3 { 13 } else { 11 }),
   ])
 }
 
@@ -97,13 +97,13 @@ const how_to_read =
     + "aunts, and I may have others. “My aunt's son” means a son of one of my aunts. Where a "
     + "definition has two words, the first is for an oval and the second for a box."
 
-fn definitions(remarks: [Remark]) -> Block {
+fn definitions(remarks: [Remark], size: Int) -> Block {
   entries = ties_to_define(remarks).map(tie => {
-    page.paragraph(tie.definition(), 11, page.half_width, lead: "{tie.headwords()}:")
+    page.paragraph(tie.definition(), size, page.half_width, lead: "{tie.headwords()}:")
   })
 
   rule = Block { height: 1, body: "<path d='M0 0 H{page.width}' stroke='{page.faint_ink}'/>" }
-  guide = page.paragraph(how_to_read, 11, page.width, lead: "What the words mean.")
+  guide = page.paragraph(how_to_read, size, page.width, lead: "What the words mean.")
   page.stack([rule, guide, page.two_columns(entries, 3)], 7)
 }
 

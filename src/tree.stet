@@ -30,10 +30,10 @@ table tint(sex: Sex) -> Str {
 
 // Draws the oval or the box that stands for this sex, around a center.
 pub fn shape(sex: Sex, x: Int, y: Int, width: Int, height: Int) -> Html {
-  rounding = if sex == :female { width / 2 } else { 3 }
+  (rx, ry) = if sex == :female { (width / 2, height / 2) } else { (3, 3) }
   """
-    <rect x='{x - width / 2}' y='{y - height / 2}' width='{width}' height='{height}' rx='{rounding}'
-      fill='{tint(sex)}' stroke='{page.ink}' stroke-width='1.4'/>
+    <rect x='{x - width / 2}' y='{y - height / 2}' width='{width}' height='{height}'
+      rx='{rx}' ry='{ry}' fill='{tint(sex)}' stroke='{page.ink}' stroke-width='1.4'/>
     """
 }
 
