@@ -2,6 +2,7 @@
 import cli
 import io
 import ./grow { Generations }
+import ./key
 import ./maker { Level, Recipe }
 import ./sheet
 
@@ -11,10 +12,15 @@ data Options {
   level: Level = :medium,        // how hard the puzzle is
   seed: u32?,                    // make the puzzle with this number, and not a random one
   out: cli.File?,                // save the sheet here, and don't print it
+  key: cli.File?,                // also save the answer key, as SVG
 }
 
 Options is cli.Cli {
-  generations as "-g --generations", level as "-l --level", seed as "-s --seed", out as "-o --out"
+  generations as "-g --generations",
+  level as "-l --level",
+  seed as "-s --seed",
+  out as "-o --out",
+  key as "-k --key"
 }
 
 // A random seed is short enough to copy from a printed sheet.
@@ -24,15 +30,34 @@ fn run(options: Options) {
   seed = options.seed else u32(Random.below(random_seeds))
   recipe = Recipe { seed, generations: options.generations, level: options.level }
   puzzle = maker.make(recipe)
-  io.save_or_print(
-    options.out?.path(),
-    add => add(sheet.draw(recipe, puzzle.party, puzzle.remarks)),
-  )
+  var saved = List<cli.File>()
+  write(options.out, sheet.draw(recipe, puzzle.party, puzzle.remarks), edit saved)
+  if options.key is some(file) { write(file, key.draw(recipe, puzzle), edit saved) }
+}
+
+type SameFile { name: Text }
+
+// Saves the text, or prints it if there's no file. It never replaces what this run has just saved.
+fn write(file: cli.File?, text: Str, edit saved: List<cli.File>) {
+  if file is some(named) {
+    for earlier in saved {
+      if io.is_same_file(earlier.path(), named.path()) { fail SameFile { name: named.text() } }
+    }
+
+    saved.push(named)
+  }
+
+  io.save_or_print(file?.path(), add => add(text))
 }
 
 fn main() -> u8 {
   options = cli.read<Options>("family-tree") catch e { return cli.report(e) }
-  run(options) catch e { return io.report(1, "family-tree: {e}") }
+  run(options) catch failure {
+    return match failure {
+      SameFile(same) => io.report(2, "family-tree: {same.name} is named for two outputs")
+      io.Error(e) => io.report(1, "family-tree: {e}")
+    }
+  }
 
   0
 }

@@ -21,6 +21,26 @@ test "a random sheet says how to make it again" with scenarios {
   })
 }
 
+test "the key is saved beside the same sheet" with scenarios {
+  with_tool(() => {
+    expect run_command("--seed 7 --key key.svg") == run_command("--seed 7")
+    key_page = read_file("key.svg") else panic("no key")
+    expect key_page.count("class='name'") == key_page.count("class='place'")
+    expect key_page.count("class='step'") == key_page.count("class='place'")
+  })
+}
+
+test "the key never replaces the sheet" with scenarios {
+  with_tool(() => {
+    expect run_command("--seed 7 -o page.svg --key ./page.svg") == CommandResult {
+      exit_code: 2,
+      stderr: "family-tree: ./page.svg is named for two outputs\n",
+    }
+
+    expect read_file("page.svg") == run_command("--seed 7").stdout
+  })
+}
+
 test "a wrong option is refused" with scenarios {
   with_tool(() => {
     result =

@@ -1,0 +1,46 @@
+// The teacher's page: the tree with its names filled in, and the reason for each.
+import markup
+import ./explain { Explanation }
+import ./heading
+import ./maker { Recipe }
+import ./page { Block }
+import ./puzzle { Puzzle }
+import ./tree
+
+const title = "Answer Key"
+const text_size = 12
+const indent = 26
+
+pub fn draw(recipe: Recipe, puzzle: Puzzle) -> Text {
+  var steps = List<Block>()
+  for at, explanation in explain.all(puzzle) { steps.push(step(at + 1, explanation)) }
+
+  page.document(title, [
+    heading.draw(title, recipe),
+    tree.draw(puzzle.party, place => name_in(puzzle, place)),
+    page.two_columns(steps, 9),
+  ])
+}
+
+fn name_in(puzzle: Puzzle, place: Int) -> Html {
+  guest = puzzle.answer.find(place) else panic("an answer fills every place")
+  """
+    <text class='name' y='5' text-anchor='middle' font-size='14' font-weight='bold'
+      fill='{page.accent}'>{puzzle.party.guests[guest].name}</text>
+    """
+}
+
+fn step(number: Int, explanation: Explanation) -> Block {
+  var paragraphs = List<Block>()
+  for at, reason in explanation.reasons {
+    lead = if at == 0 { explanation.verdict } else { "" }
+    paragraphs.push(page.paragraph(reason, text_size, page.half_width - indent, lead))
+  }
+
+  text = page.stack(paragraphs, 2)
+  body: Html = """
+    <g class='step'><text x='{indent - 6}' y='{text_size}' text-anchor='end' font-size='{text_size}'
+      fill='{page.faint_ink}'>{number}.</text>{text.at(indent, 0)}</g>
+    """
+  Block { height: text.height, body }
+}
