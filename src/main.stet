@@ -4,6 +4,7 @@ import io
 import ./grow { Generations }
 import ./key
 import ./maker { Level, Recipe }
+import ./relations
 import ./sheet
 
 // Makes a kinship puzzle: an SVG sheet with an empty family tree, and remarks that fill it in.
@@ -13,6 +14,7 @@ data Options {
   seed: u32?,                    // make the puzzle with this number, and not a random one
   out: cli.File?,                // save the sheet here, and don't print it
   key: cli.File?,                // also save the answer key, as SVG
+  relations: cli.File?,          // also save how each pair is related, as text
 }
 
 Options is cli.Cli {
@@ -20,7 +22,8 @@ Options is cli.Cli {
   level as "-l --level",
   seed as "-s --seed",
   out as "-o --out",
-  key as "-k --key"
+  key as "-k --key",
+  relations as "-r --relations"
 }
 
 // A random seed is short enough to copy from a printed sheet.
@@ -33,6 +36,7 @@ fn run(options: Options) {
   var saved = List<cli.File>()
   write(options.out, sheet.draw(recipe, puzzle.party, puzzle.remarks), edit saved)
   if options.key is some(file) { write(file, key.draw(recipe, puzzle), edit saved) }
+  if options.relations is some(file) { write(file, relations.list(puzzle), edit saved) }
 }
 
 type SameFile { name: Text }

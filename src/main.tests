@@ -30,6 +30,13 @@ test "the key is saved beside the same sheet" with scenarios {
   })
 }
 
+test "the relations are saved beside the same sheet" with scenarios {
+  with_tool(() => {
+    expect run_command("--seed 7 --relations pairs.txt") == run_command("--seed 7")
+    expect read_file("pairs.txt")?.contains("'s cousin.\n") == true
+  })
+}
+
 test "the key never replaces the sheet" with scenarios {
   with_tool(() => {
     expect run_command("--seed 7 -o page.svg --key ./page.svg") == CommandResult {
