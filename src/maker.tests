@@ -91,3 +91,23 @@ test "some puzzles have whole branches that could be swapped" {
     })
   }
 }
+
+// If this fails, sheets that were printed earlier can no longer get their keys from their seeds.
+test "a seed keeps its puzzle" {
+  puzzle = make(Recipe { seed: 7, generations: 3, level: :medium })
+  guests = puzzle.party.guests
+  said = puzzle.remarks.map(remark => {
+    "{guests[remark.speaker].name}: {guests[remark.subject].name} is my {remark.phrase.text()}"
+  })
+
+  expect said == [
+    "Amara: Ahmed is my husband",
+    "Theo: Amara is my daughter-in-law",
+    "Carlos: Mabel is my aunt's niece",
+    "Amara: Fatima is my niece's grandmother",
+    "Ahmed: Olive is my daughter",
+    "Hugo: Carlos is my younger brother",
+    "Mei: Sofia is my older sister",
+  ]
+  expect puzzle.answer == [4, 5, 10, 3, 0, 8, 9, 7, 11, 6, 1, 2]
+}
