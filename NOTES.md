@@ -14,3 +14,20 @@
 5. The key explains every name, from the remarks that it cites and the names placed before it. I never
    have to guess.
 6. The same seed and options give me the same puzzle, so I can print its key later.
+
+## Other rules
+- A tree descends from one couple. Those who marry in have no parents or siblings in it.
+- Each couple is a wife and a husband. Nobody marries twice, so there are no half- or step-relatives.
+- Every family has cousins, and nobody in the bottom row is married.
+- The baby is a youngest child in the bottom row, never speaks, and is in at least one remark.
+- Every puzzle has at least two remarks with two steps, and at most 18 remarks.
+- The key cites every remark. The last woman and the last man may be in none, and go in the place
+  that's left.
+- A two-step remark uses only everyday words. It's never a detour, like "my mother's husband" or
+  "my brother's cousin".
+- Age comes up only in added clues, and only between siblings whose branches could be swapped.
+- A spouse's sibling's spouse isn't called a sister- or brother-in-law.
+- Places are lettered in reading order, without I and O.
+- A page that would be too tall for A4 is shrunk to fit.
+- Outputs are written in the order sheet, key, relations, and replace files that are there. If one
+  fails, the earlier ones stay. If two name the same file, the first stays and the exit code is 2.
