@@ -97,7 +97,10 @@ pub proof fn nobody_marries_a_blood_relative(family: Family, hers: [Int], his: [
   require family.are_married(hers[0], his[0])
   claim hers[hers.size - 1] != his[his.size - 1]
 
+  // Whoever married in has no parents, so the lines could only meet at that person.
   generations_count_down(family, hers, hers.size - 1)
+
+  // But a couple shares a generation, and any ancestor of either is in an earlier one.
   generations_count_down(family, his, his.size - 1)
 }
 
