@@ -1,4 +1,5 @@
 import random
+import ./family { Sex }
 import ./grow
 import ./samples
 
@@ -12,6 +13,62 @@ expect said(12, 1) == "great-grandfather" and said(12, 6) == "great-uncle"
 expect said(3, 4) == "sister-in-law" and said(8, 3) == "mother-in-law"
 expect said(2, 6) == "brother, younger brother"
 expect said(3, 5) == "" and said(7, 11) == "" and said(7, 7) == ""
+
+// Returns the same tree with this sex in one place, by changing everyone's if it has to.
+fn with_sex_at(family: Family, place: Int, sex: Sex) -> Family {
+  if family.places[place].sex == sex { return family }
+  var opposite = Family(family.places[0].sex.opposite())
+  for original in family.places[1..] {
+    match original.origin {
+      :child_of(parent) => _ = opposite.add_child(parent, original.sex.opposite())
+      :spouse_of(partner) => opposite.add_spouse(partner)
+      :founder => panic("there's one founder")
+    }
+  }
+
+  opposite
+}
+
+// Each row has two places in the sample, and what English calls a woman and a man in the second.
+const english: List<(Int, Int, Text, Text)> = [
+  (7, 2, "mother", "father"),
+  (2, 7, "daughter", "son"),
+  (7, 9, "sister, younger sister", "brother, younger brother"),
+  (9, 7, "sister, older sister", "brother, older brother"),
+  (7, 8, "wife", "husband"),
+  (7, 0, "grandmother", "grandfather"),
+  (0, 7, "granddaughter", "grandson"),
+  (7, 4, "aunt", "uncle"),
+  (4, 7, "niece", "nephew"),
+  (7, 10, "cousin", "cousin"),
+  (8, 2, "mother-in-law", "father-in-law"),
+  (2, 8, "daughter-in-law", "son-in-law"),
+  (3, 4, "sister-in-law", "brother-in-law"),
+  (12, 0, "great-grandmother", "great-grandfather"),
+  (0, 12, "great-granddaughter", "great-grandson"),
+  (12, 4, "great-aunt", "great-uncle"),
+  (4, 12, "great-niece", "great-nephew"),
+  (12, 13, "second cousin", "second cousin"),
+]
+
+test "each word goes to the relative and the sex that English gives it to" {
+  var tried = Set<Tie>()
+  for (from, to, for_a_woman, for_a_man) in english {
+    for (sex, expected) in [(Sex.female, for_a_woman), (Sex.male, for_a_man)] {
+      kinship = Kinship(with_sex_at(samples.four_generations(), to, sex))
+      found = kinship.words(from, to)
+      expect found.map(word => word.text()).join(", ") == expected
+      for word in found {
+        expect kinship.is_called(from, word, to)
+        expect kinship.is_called(from, word.tie.word_for(sex.opposite()), to)
+          == (for_a_woman == for_a_man)
+        _ = tried.add(word.tie)
+      }
+    }
+  }
+
+  expect tried.size == Tie.all.size
+}
 
 test "two steps go through a relative whom the first word fits" {
   kinship = Kinship(samples.four_generations())
