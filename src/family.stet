@@ -14,13 +14,27 @@ pub data Place { sex: Sex, generation: Size, origin: Origin }
 // A place is known by its index. Siblings are listed oldest first.
 pub type Family { pub readonly places: List<Place> }
   claim every at in 0..@places.size { is_joined(@places, at) }
+  // No two people marry in to the same partner.
+  claim every a in 0..@places.size {
+    every b in 0..a {
+      not @places[a].has_married_in() or @places[a].origin != @places[b].origin
+    }
+  }
 
-// Each place hangs from an earlier one: a child one generation below it, and a spouse beside it.
+fn Place.has_married_in(self) -> Bool { @origin is :spouse_of(_) }
+
+// Each place but the first hangs from an earlier one that didn't marry in: a child one generation
+// below it, and a spouse beside it.
 spec fn is_joined(places: [Place], at: Int) -> Bool {
   match places[at].origin {
-    :founder => true
-    :child_of(parent) => 0 <= parent < at and places[at].generation == places[parent].generation + 1
-    :spouse_of(other) => 0 <= other < at and places[at].generation == places[other].generation
+    :founder => at == 0
+    :child_of(parent) => 0 <= parent < at
+      and not places[parent].has_married_in()
+      and places[at].generation == places[parent].generation + 1
+    :spouse_of(other) => 0 <= other < at
+      and not places[other].has_married_in()
+      and places[at].generation == places[other].generation
+      and places[at].sex != places[other].sex
   }
 }
 
@@ -37,7 +51,7 @@ pub fn Family.generations(self) -> Int {
 
 // Adds the youngest child of `parent` and their spouse, and returns the child's place.
 pub fn Family.add_child(edit self, parent: Int, sex: Sex) -> Int {
-  require 0 <= parent < @places.size
+  require 0 <= parent < @places.size and not @places[parent].has_married_in()
 
   generation = @places[parent].generation + 1
   @places.push(Place { sex, generation, origin: :child_of(parent) })
@@ -46,7 +60,8 @@ pub fn Family.add_child(edit self, parent: Int, sex: Sex) -> Int {
 
 // Marries `partner` to someone from outside the family.
 pub fn Family.add_spouse(edit self, partner: Int) {
-  require 0 <= partner < @places.size
+  require 0 <= partner < @places.size and not @places[partner].has_married_in()
+  require @places.all(place => place.origin != :spouse_of(partner))
 
   sex = @places[partner].sex.opposite()
   generation = @places[partner].generation
@@ -84,10 +99,40 @@ pub fn Family.children(self, place: Int) -> List<Int> {
   @places_where(child => @is_parent(place, child))
 }
 
+pub spec fn Family.has(self, place: Int) -> Bool { 0 <= place < @places.size }
+
+pub proof fn a_couple_is_one_wife_and_one_husband(family: Family, a: Int, b: Int) {
+  require family.has(a) and family.has(b) and family.are_married(a, b)
+  claim family.are_married(b, a) and family.places[a].sex != family.places[b].sex
+  claim every other in 0..family.places.size { not family.are_married(a, other) or other == b }
+}
+
+// So nobody has a step-parent, or a third parent.
+pub proof fn parents_are_a_couple(family: Family, child: Int, parent: Int, other: Int) {
+  require family.has(child) and family.has(parent) and family.has(other)
+  require family.is_parent(parent, child)
+  claim family.is_parent(other, child) == (other == parent or family.are_married(parent, other))
+}
+
+// This is the sheet's "someone else with the same parents as you". Nobody is a half-sibling.
+pub proof fn siblings_share_their_parents(family: Family, a: Int, b: Int) {
+  require family.has(a) and family.has(b)
+  claim family.are_siblings(a, b)
+    == (a != b and any parent in 0..family.places.size {
+      family.is_parent(parent, a) and family.is_parent(parent, b)
+    })
+
+  claim if family.are_siblings(a, b) {
+    every parent in 0..family.places.size {
+      family.is_parent(parent, a) == family.is_parent(parent, b)
+    }
+  }
+}
+
 // A line of descent lists someone, then one of their parents, then one of that parent's, and so on.
 spec fn is_line_of_descent(family: Family, line: [Int]) -> Bool {
   line.size > 0
-    and (every place in line { 0 <= place < family.places.size })
+    and (every place in line { family.has(place) })
     and (every at in 1..line.size { family.is_parent(line[at], line[at - 1]) })
 }
 
