@@ -82,6 +82,9 @@ pub fn Family.are_siblings(self, a: Int, b: Int) -> Bool {
 }
 
 pub fn Family.places_where(self, is_wanted: fn(Int) -> Bool) -> List<Int> {
+  claim every place in result { @has(place) }
+  claim every place in 0..@places.size { result.has(place) == is_wanted(place) }
+
   var found = List<Int>()
   for place in 0..@size() {
     if is_wanted(place) { found.push(place) }

@@ -1,30 +1,90 @@
 // Works out how each pair in a family is related.
 import ./family { Family }
+import ./meaning
 import ./words { Link, Phrase, Tie, Word }
 
 // `ties[from][to]` lists what `to` is to `from`.
 pub type Kinship { pub readonly family: Family, ties: List<List<List<Tie>>> }
-
-pub fn Kinship.new(take family: Family) -> Kinship {
-  var ties = List.filled(family.size(), List.filled(family.size(), List<Tie>()))
-  for tie in Tie.all {
-    for route in tie.routes() {
-      for from in 0..family.size() {
-        for to in follow(family, from, route) { _ = ties[from][to].push_unique(tie) }
+  claim @ties.size == @family.places.size and every row in @ties { row.size == @ties.size }
+  // The table has every tie that holds, and no other.
+  claim every from in 0..@ties.size {
+    every to in 0..@ties.size {
+      every tie: Tie {
+        @ties[from][to].has(tie) == meaning.is_relative(@family, from, tie, to)
       }
     }
   }
 
+pub fn Kinship.new(take family: Family) -> Kinship {
+  claim result.family == old family
+
+  var ties = List<List<List<Tie>>>()
+  for from in 0..family.size() { ties.push(ties_from(family, from)) }
   Kinship { family, ties }
 }
 
+// Returns what each place is to `from`.
+fn ties_from(family: Family, from: Int) -> List<List<Tie>> {
+  require 0 <= from < family.size()
+  claim result.size == family.places.size
+  claim every to in 0..result.size {
+    every tie: Tie {
+      result[to].has(tie) == meaning.is_relative(family, from, tie, to)
+    }
+  }
+
+  by_tie = Tie.all.map(tie => relatives(family, from, tie))
+  List.filled_by(family.size(), to => Tie.all.filter(tie => by_tie[Int(tie)].has(to)))
+}
+
+fn relatives(family: Family, from: Int, tie: Tie) -> List<Int> {
+  require 0 <= from < family.size()
+  claim every to in result { family.has(to) }
+  claim every to in 0..family.places.size {
+    result.has(to) == meaning.is_relative(family, from, tie, to)
+  } by {
+    routes_mean_the_word(family, from, tie, to)
+  }
+
+  ends = tie.routes().map(route => follow(family, from, route))
+  family.places_where(to => ends.any(reached => reached.has(to)))
+}
+
 fn follow(family: Family, start: Int, route: [Link]) -> List<Int> {
+  require 0 <= start < family.size()
+  claim every to in result { family.has(to) }
+  claim every to in 0..family.places.size { result.has(to) == leads(family, start, route, to) }
+
   var reached: List<Int> = [start]
-  for link in route {
+  for at, link in route {
+    invariant every to in reached { family.has(to) }
+    invariant every to in 0..family.places.size {
+      reached.has(to) == leads(family, start, route[..at], to)
+    }
+
     reached = family.places_where(to => reached.any(from => is_linked(family, from, link, to)))
   }
 
   reached
+}
+
+// Whether some walk along the route's links ends at `to`.
+spec fn leads(family: Family, from: Int, route: [Link], to: Int) -> Bool {
+  require family.has(to)
+
+  last = route.last() else return from == to
+  any middle in 0..family.places.size {
+    leads(family, from, route[..route.size - 1], middle) and is_linked(family, middle, last, to)
+  }
+}
+
+// The sheet's definitions are printed from the routes, so this is what ties them to English.
+proof fn routes_mean_the_word(family: Family, from: Int, tie: Tie, to: Int) {
+  require family.has(from) and family.has(to)
+  claim (any route in tie.routes() { leads(family, from, route, to) })
+      == meaning.is_relative(family, from, tie, to) by {
+    cases tie
+  }
 }
 
 fn is_linked(family: Family, from: Int, link: Link, to: Int) -> Bool {
@@ -40,15 +100,21 @@ fn is_linked(family: Family, from: Int, link: Link, to: Int) -> Bool {
 
 // Returns each word that `from` could use for `to`.
 pub fn Kinship.words(self, from: Int, to: Int) -> List<Word> {
+  claim every word in result { meaning.is_called(@family, from, word, to) }
+
   @ties[from][to].map(tie => tie.word_for(@family.places[to].sex))
 }
 
 pub fn Kinship.is_called(self, from: Int, word: Word, to: Int) -> Bool {
+  claim result == meaning.is_called(@family, from, word, to)
+
   @ties[from][to].has(word.tie) and (word.sex is none or word.sex == @family.places[to].sex)
 }
 
 // Whether `from` could truly say that `to` is "my" `phrase`.
 pub fn Kinship.describes(self, from: Int, phrase: Phrase, to: Int) -> Bool {
+  claim result == meaning.is_true(@family, from, phrase, to)
+
   via = phrase.via else return @is_called(from, phrase.word, to)
   any middle in 0..@family.size() {
     @is_called(from, via, middle) and @is_called(middle, phrase.word, to)
