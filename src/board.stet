@@ -58,7 +58,7 @@ pub fn Board.allows(self, party: Party, remark: Remark, guest: Int, place: Int) 
 pub fn Board.options(self, party: Party, remarks: [Remark], guest: Int) -> List<Int> {
   // No place is ruled out that the guest has in any answer.
   claim every answer: List<Int> {
-    if party.fits(remarks, answer) and @agrees_with(answer) and 0 <= guest < answer.size {
+    if party.is_solution(remarks, answer) and @agrees_with(answer) and 0 <= guest < answer.size {
       result.has(answer[guest])
     }
   }
@@ -66,7 +66,7 @@ pub fn Board.options(self, party: Party, remarks: [Remark], guest: Int) -> List<
   var found = List<Int>()
   for place in 0..party.size() {
     invariant every answer: List<Int> {
-      if party.fits(remarks, answer) and @agrees_with(answer) and 0 <= guest < answer.size {
+      if party.is_solution(remarks, answer) and @agrees_with(answer) and 0 <= guest < answer.size {
         answer[guest] >= place or found.has(answer[guest])
       }
     }
@@ -86,7 +86,7 @@ pub data Step { guest: Int, place: Int, cited: List<Int> }
 // Returns the easiest step that can be taken now, or none if the board is full or stuck.
 pub fn Board.next_step(self, party: Party, remarks: [Remark]) -> Step? {
   claim every answer: List<Int> {
-    if party.fits(remarks, answer) and @agrees_with(answer) and result is some(step) {
+    if party.is_solution(remarks, answer) and @agrees_with(answer) and result is some(step) {
       answer.get(step.guest) == step.place
     }
   }
@@ -122,7 +122,7 @@ fn Board.effort(self, remark: Remark, guest: Int) -> Int {
 pub fn Board.fill(edit self, party: Party, remarks: [Remark]) -> List<Step> {
   claim @placed.size == old @placed.size
   claim every answer: List<Int> {
-    if party.fits(remarks, answer) and (old self).agrees_with(answer) {
+    if party.is_solution(remarks, answer) and (old self).agrees_with(answer) {
       @agrees_with(answer) and every step in result { answer.get(step.guest) == step.place }
     }
   }

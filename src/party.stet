@@ -1,6 +1,7 @@
 // What a puzzle tells its solver, and what it means for an answer to fit.
 import ./family { Sex }
 import ./kinship { Kinship }
+import ./meaning
 import ./words { Phrase }
 
 // A guest is known by their index, which says nothing about their place.
@@ -28,8 +29,43 @@ pub fn Remark.other(self, guest: Int) -> Int {
   if guest == @speaker { @subject } else { @speaker }
 }
 
+// Whether an answer, which gives each guest's place, follows the sheet's rules before any remark is
+// read: a name in each place, women in ovals and men in boxes, and the baby in the marked one.
+pub spec fn Party.is_seating(self, answer: [Int]) -> Bool {
+  family = @kinship.family
+  answer.size == @guests.size
+    and answer.size == family.places.size
+    and (every guest, place in answer {
+      family.has(place) and family.places[place].sex == @guests[guest].sex
+    })
+    and (every a in 0..answer.size {
+      every b in 0..answer.size { a == b or answer[a] != answer[b] }
+    })
+    and 0 <= @baby < answer.size
+    and answer[@baby] == @cradle
+}
+
+// Whether the remark is true in English, with the guests in these places. Nobody means themselves.
+pub spec fn Party.is_true(self, remark: Remark, answer: [Int]) -> Bool {
+  0 <= remark.speaker < answer.size
+    and 0 <= remark.subject < answer.size
+    and remark.speaker != remark.subject
+    and meaning.is_true(
+      @kinship.family,
+      answer[remark.speaker],
+      remark.phrase,
+      answer[remark.subject],
+    )
+}
+
+pub spec fn Party.is_solution(self, remarks: [Remark], answer: [Int]) -> Bool {
+  @is_seating(answer) and every remark in remarks { @is_true(remark, answer) }
+}
+
 // Whether the sheet allows an answer, which gives each guest's place.
 pub fn Party.fits(self, remarks: [Remark], answer: [Int]) -> Bool {
+  claim result == @is_solution(remarks, answer)
+
   places = @kinship.family.places
   answer.size == @guests.size
     and places.size == @guests.size

@@ -10,10 +10,10 @@ pub type Puzzle {
   pub readonly answer: List<Int>,
 }
   // Every remark is true.
-  claim @party.fits(@remarks, @answer)
+  claim @party.is_solution(@remarks, @answer)
   // No other answer fits.
   claim every other: List<Int> {
-    if @party.fits(@remarks, other) { other == @answer }
+    if @party.is_solution(@remarks, other) { other == @answer }
   }
   // Each step of the key puts its guest where the answer has them.
   claim every step in @steps { @answer.get(step.guest) == step.place }
