@@ -72,6 +72,8 @@ fn flatten(founder: Branch) -> Family {
   while waiting.pop_front() is some((parent, children)) {
     for child in children {
       place = flat.add_child(parent, child.sex)
+
+      // allow(slow-guard): it looks through a few dozen places for an earlier spouse.
       if child.is_married { flat.add_spouse(place) }
       waiting.push_back((place, child.children))
     }

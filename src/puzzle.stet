@@ -17,6 +17,19 @@ pub type Puzzle {
   }
   // Each step of the key puts its guest where the answer has them.
   claim every step in @steps { @answer.get(step.guest) == step.place }
+  // Everyone but the baby has one step.
+  claim every guest in 0..@answer.size {
+    @steps.count(step => step.guest == guest) == if guest == @party.baby { 0 } else { 1 }
+  }
+  // No step is a guess. It follows from the remarks that it cites and the steps before it.
+  claim every at, step in @steps {
+    step.cites_from(@remarks) and every other: List<Int> {
+      if step.citations_hold(@party, @remarks, other)
+          and (every earlier in 0..at { @steps[earlier].is_in(other) }) {
+        step.is_in(other)
+      }
+    }
+  }
 
 // Returns none unless the remarks lead step by step to one answer, in which they're all true.
 pub fn Puzzle.solved(take party: Party, take remarks: List<Remark>, solver: Solver) -> Puzzle? {
