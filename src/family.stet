@@ -46,6 +46,9 @@ pub fn Family.new(sex: Sex) -> Family {
 pub fn Family.size(self) -> Size { @places.size }
 
 pub fn Family.generations(self) -> Int {
+  claim every place in @places { place.generation < result }
+  claim any place in @places { place.generation == result - 1 }
+
   @places.map(place => place.generation + 1).max() else panic("a family has a founder")
 }
 

@@ -16,6 +16,8 @@ const look_alike_chance = 0.3
 // Returns a family of `fewest` to `most` people that has cousins in it. Its places run from the top
 // row to the bottom, and from left to right in each.
 pub fn family(edit rng: Rng, generations: Generations, fewest: Int, most: Int) -> Family {
+  claim fewest <= result.places.size <= most and result.generations() == generations
+
   loop {
     sex = draw_sex(edit rng)
     child_count = rng.between(2, 4)

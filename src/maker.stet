@@ -9,6 +9,7 @@ import ./layout
 import ./names
 import ./party { Guest, Party, Remark }
 import ./pool
+import ./promises
 import ./puzzle { Puzzle }
 import ./swaps
 import ./tree
@@ -31,6 +32,8 @@ const most_remarks_per_guest = 3
 const most_remarks = 18  // More would crowd the page.
 
 pub fn make(recipe: Recipe) -> Puzzle {
+  claim promises.are_kept(recipe, result)
+
   var rng = random.new(recipe.seed)
   loop {
     if attempt(edit rng, recipe) is some(puzzle) { return puzzle }
@@ -39,6 +42,8 @@ pub fn make(recipe: Recipe) -> Puzzle {
 
 // Returns none if this family didn't give a good puzzle.
 fn attempt(edit rng: Rng, recipe: Recipe) -> Puzzle? {
+  claim if result is some(puzzle) { promises.are_kept(recipe, puzzle) }
+
   fewest = recipe.level.people + 4 * (recipe.generations - 3)
   family = grow.family(edit rng, recipe.generations, fewest, fewest + 2)
   if layout.columns(family) > tree.most_columns { return none }
@@ -67,6 +72,8 @@ fn attempt(edit rng: Rng, recipe: Recipe) -> Puzzle? {
 
 // Names everyone. Returns the party, in alphabetical order, and the guest who is in each place.
 fn invite(edit rng: Rng, take family: Family) -> (Party, List<Int>) {
+  claim result.0.kinship.family == old family
+
   var named = List<(Guest, Int)>()
   for sex in Sex.all {
     places = family.places_where(place => family.places[place].sex == sex)
@@ -85,6 +92,8 @@ fn invite(edit rng: Rng, take family: Family) -> (Party, List<Int>) {
 
 // One of each two siblings who could be swapped says which of them is older.
 fn added_clues(edit rng: Rng, party: Party, guest_at: [Int]) -> List<Remark> {
+  claim every clue in result { clue.is_added_clue() and not clue.has_two_steps() }
+
   var clues = List<Remark>()
   for (older, younger) in swaps.look_alikes(party.kinship.family, party.cradle) {
     (from, tie, to) = if rng.chance(0.5) {
@@ -101,6 +110,8 @@ fn added_clues(edit rng: Rng, party: Party, guest_at: [Int]) -> List<Remark> {
 }
 
 fn true_remarks(party: Party, guest_at: [Int], level: Level) -> List<Remark> {
+  claim every remark in result { promises.suits(level, remark) }
+
   var remarks = List<Remark>()
   for from, speaker in guest_at {
     if speaker == party.baby { continue }
@@ -125,6 +136,8 @@ fn choose(
   remarks: [Remark],
   choices: [Remark],
 ) -> Remark? {
+  claim if result is some(remark) { choices.has(remark) }
+
   options = List.filled_by(party.size(), guest => board.options(party, remarks, guest))
   helpful = choices.filter(
     remark => is_fresh(remark, remarks) and remark.people().any(guest => {
@@ -160,6 +173,8 @@ fn is_fresh(remark: Remark, earlier: [Remark]) -> Bool {
 // Later remarks often make an earlier one needless. Drops each that the board can be filled
 // without.
 fn drop_spare(party: Party, solver: Solver, edit remarks: List<Remark>) {
+  claim every remark in remarks { (old remarks).has(remark) }
+
   for at in reverse 0..remarks.size {
     rest = remarks[..at] + remarks[at + 1..]
     var board = Board(party, solver)

@@ -4,6 +4,14 @@ import ./words { Phrase, Tie, Word }
 
 // Returns the things that `from` might call `to`, in one step or two. None of them is about age.
 pub fn phrases(kinship: Kinship, from: Int, to: Int) -> List<Phrase> {
+  claim every phrase in result {
+    if phrase.via is some(via) {
+      via.tie.usage == :everyday and phrase.word.tie.usage == :everyday
+    } else {
+      phrase.word.tie.usage != :age
+    }
+  }
+
   if from == to { return [] }
   var found =
     kinship.words(from, to).filter(word => word.tie.usage != :age).map(word => Phrase { word })

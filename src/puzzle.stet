@@ -33,6 +33,8 @@ pub type Puzzle {
 
 // Returns none unless the remarks lead step by step to one answer, in which they're all true.
 pub fn Puzzle.solved(take party: Party, take remarks: List<Remark>, solver: Solver) -> Puzzle? {
+  claim if result is some(puzzle) { puzzle.party == old party and puzzle.remarks == old remarks }
+
   var board = Board(party, solver)
   steps = board.fill(party, remarks)
   answer = try board.answer()
