@@ -1,156 +1,13 @@
 #!/usr/bin/env python3
-"""Solves printed sheets as a pupil would, and then marks their keys.
-
-It knows only what's on the page. It finds the family by following the drawn lines, and learns each
-word from its printed definition. An argument sets how many seeds to try of each kind of puzzle.
-"""
+"""Solves printed sheets as a pupil would, and then marks their keys."""
 import itertools
-import os
 import re
-import subprocess
-import sys
-import xml.etree.ElementTree as ElementTree
 
-SVG = "{http://www.w3.org/2000/svg}"
+from pages import Sheet, Tree, check_each, of_class, usual_recipes, words_in
 
 
-def of_class(node, name):
-    return [each for each in node.iter() if each.get("class") == name]
-
-
-def words_in(node):
-    return " ".join(" ".join(node.itertext()).split())
-
-
-def numbers(text):
-    return [int(number) for number in re.findall(r"-?\d+", text)]
-
-
-class Tree:
-    """The drawing. A place is known by its letter, and its sex is 0 for an oval or 1 for a box."""
-
-    def __init__(self, page):
-        self.sex, self.x, self.written, at = {}, {}, {}, {}
-        for node in of_class(page, "place"):
-            letter = of_class(node, "letter")[0].text
-            x, y = numbers(node.get("transform"))
-            at[x, y], self.x[letter] = letter, x
-            shape = node.find(SVG + "rect")
-            self.sex[letter] = 0 if int(shape.get("rx")) >= int(shape.get("width")) // 2 else 1
-            self.written.update((name.text, letter) for name in of_class(node, "name"))
-            if of_class(node, "baby"):
-                self.cradle = letter
-
-        self.spouse = {place: set() for place in self.sex}
-        self.parents = {place: set() for place in self.sex}
-        couples = []
-        for line in of_class(page, "marriage"):
-            left, upper, right, _, lower, _ = numbers(line.get("d"))
-            a, b = at[left, (upper + lower) // 2], at[right, (upper + lower) // 2]
-            self.spouse[a].add(b)
-            self.spouse[b].add(a)
-            couples.append((left, right, lower, {a, b}))
-        for line in of_class(page, "descent"):
-            for stroke in line.get("d").split("M")[1:]:
-                x, y, _, end_x, end_y = numbers(stroke)
-                [couple] = [two for left, right, low, two in couples if left < x < right and y == low]
-                self.parents[at[end_x, end_y]] = couple
-
-    def follow(self, place, link):
-        parents = self.parents
-        siblings = {p for p in parents if p != place and parents[p] and parents[p] == parents[place]}
-        return {
-            "parent": parents[place],
-            "child": {p for p in parents if place in parents[p]},
-            "sibling": siblings,
-            "spouse": self.spouse[place],
-            "left": {p for p in siblings if self.x[p] < self.x[place]},
-            "right": {p for p in siblings if self.x[p] > self.x[place]},
-        }[link]
-
-    def blood_line(self, place):
-        return {place}.union(*(self.blood_line(parent) for parent in self.parents[place]))
-
-
-class Sheet:
-    def __init__(self, page):
-        self.tree, self.sex, self.meaning = Tree(page), {}, {}
-        for paragraph in map(words_in, of_class(page, "paragraph")):
-            head, _, body = paragraph.partition(": ")
-            if found := re.match(r"Baby (\w+) has arrived", paragraph):
-                self.baby = found[1]
-            elif head in ("Women and girls", "Men and boys"):
-                self.sex.update((name, int(head[0] == "M")) for name in body.split(", "))
-            elif body and head.islower():
-                self.learn(head.split(", "), body)
-
-        self.remarks = {}
-        for node in of_class(page, "remark"):
-            said = words_in(of_class(node, "paragraph")[0])
-            subject, phrase = re.fullmatch(r"(?:Baby )?(\w+) is my (.+)\.", said).groups()
-            pairs = {(a, b) for a in self.tree.sex for b in self.called(a, phrase) if a != b}
-            [number] = numbers(of_class(node, "number")[0].text)
-            self.remarks[number] = (of_class(node, "speaker")[0].text, subject, pairs)
-
-    def learn(self, headwords, definition):
-        if found := re.match(r"a sibling who .* your (left|right)$|a (\w+), ", definition):
-            routes = [[found[1] or found[2]]]
-        else:
-            routes = [way.removeprefix("your ").split("'s ") for way in definition.split(", or ")]
-        for sex, word in enumerate(headwords):
-            self.meaning[word] = (routes, {sex} if len(headwords) == 2 else {0, 1})
-
-    def called(self, start, phrase):
-        places = {start}
-        for word in phrase.split("'s "):
-            routes, sexes = self.meaning[word]
-            ends = set()
-            for route in routes:
-                reached = places
-                for link in route:
-                    reached = {to for place in reached for to in self.tree.follow(place, link)}
-                ends |= reached
-            places = {place for place in ends if self.tree.sex[place] in sexes}
-        return places
-
-    def empty_places(self, name, placed):
-        return [p for p, sex in self.tree.sex.items() if sex == self.sex[name] and p not in placed.values()]
-
-    def answers(self, placed):
-        """Tries every way to finish the tree, always going on with the name that has fewest."""
-        choices = {
-            name: [p for p in self.empty_places(name, placed) if self.holds({**placed, name: p})]
-            for name in self.sex
-            if name not in placed
-        }
-        if not choices:
-            yield placed
-            return
-        name = min(choices, key=lambda name: len(choices[name]))
-        for place in choices[name]:
-            yield from self.answers({**placed, name: place})
-
-    def holds(self, placed):
-        return all(
-            (placed[speaker], placed[subject]) in pairs
-            for speaker, subject, pairs in self.remarks.values()
-            if speaker in placed and subject in placed
-        )
-
-    def places_left(self, name, placed, cited):
-        left = set(self.empty_places(name, placed))
-        for speaker, subject, pairs in (self.remarks[number] for number in cited):
-            assert name in (speaker, subject), f"a remark that's cited for {name} is about others"
-            other = subject if name == speaker else speaker
-            theirs = [placed[other]] if other in placed else self.empty_places(other, placed)
-            oriented = pairs if name == speaker else {(b, a) for a, b in pairs}
-            left &= {mine for mine, their in oriented if their in theirs}
-        return left
-
-
-def mark(options):
-    subprocess.run([os.environ["PROGRAM"], *options, "-o", "sheet.svg", "-k", "key.svg"], check=True)
-    sheet, key = Sheet(ElementTree.parse("sheet.svg").getroot()), ElementTree.parse("key.svg").getroot()
+def mark(made):
+    sheet, key = Sheet(made.sheet), made.key
     tree = sheet.tree
     assert not tree.written, "the sheet isn't blank"
     assert len(sheet.sex) == len(tree.sex), "names and places don't match up"
@@ -172,11 +29,4 @@ def mark(options):
     assert placed == answers[0], "the key's steps don't reach its answer"
 
 
-seeds = int(sys.argv[1]) if len(sys.argv) > 1 else 25
-for generations, level, seed in itertools.product("34", ["easy", "medium", "hard"], range(seeds)):
-    options = ["--generations", generations, "--level", level, "--seed", str(seed)]
-    try:
-        mark(options)
-    except Exception:
-        print("with", *options)
-        raise
+check_each(mark, usual_recipes())
