@@ -26,6 +26,10 @@ def numbers(text):
     return [int(number) for number in re.findall(r"-?\d+", text)]
 
 
+def sex_of(shape):
+    return 0 if int(shape.get("rx")) >= int(shape.get("width")) // 2 else 1
+
+
 class Tree:
     """The drawing. A place is known by its letter, and its sex is 0 for an oval or 1 for a box."""
 
@@ -35,8 +39,7 @@ class Tree:
             letter = of_class(node, "letter")[0].text
             x, y = numbers(node.get("transform"))
             at[x, y], self.x[letter] = letter, x
-            shape = node.find(SVG + "rect")
-            self.sex[letter] = 0 if int(shape.get("rx")) >= int(shape.get("width")) // 2 else 1
+            self.sex[letter] = sex_of(node.find(SVG + "rect"))
             self.written.update((name.text, letter) for name in of_class(node, "name"))
             if of_class(node, "baby"):
                 self.cradle = letter
@@ -81,6 +84,8 @@ class Sheet:
                 self.baby = found[1]
             elif head in ("Women and girls", "Men and boys"):
                 self.sex.update((name, int(head[0] == "M")) for name in body.split(", "))
+            elif paragraph.startswith("What the words mean. "):
+                self.guide = paragraph.removeprefix("What the words mean. ")
             elif body and head.islower():
                 self.learn(head.split(", "), body)
 
