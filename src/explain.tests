@@ -1,5 +1,6 @@
 import ./maker { Recipe }
 import ./samples
+import ./words { Phrase, Tie }
 
 test "a small puzzle is explained from start to finish" {
   puzzle =
@@ -32,6 +33,36 @@ test "a place that fits but is taken is crossed out" {
 
   expect inference(party, board, sister, samples.bea)
     == "Gus is in H, so Bea is in F or G. F is taken."
+}
+
+test "a step of several remarks closes with the place that fits them" {
+  party = samples.small_party()
+  remarks = [
+    Remark {
+      speaker: samples.fay,
+      subject: samples.gus,
+      phrase: samples.one_step(:niece_or_nephew, :male),
+    },
+    Remark {
+      speaker: samples.fay,
+      subject: samples.cal,
+      phrase: samples.one_step(:sibling, :male),
+    },
+  ]
+  step = Step { guest: samples.fay, place: 4, cited: [0, 1] }
+  expect reasons(party, Board(party, :expert), remarks, step).last() == "Only E fits both."
+}
+
+test "only a relative who leads to the person is named" {
+  party = samples.small_party()
+  var board = Board(party, :expert)
+  board.placed[samples.eve] = 5
+
+  // Dot has a granddaughter in F too, but that's Eve herself.
+  phrase = Phrase { via: Tie.grandchild.word_for(:female), word: Tie.sibling.word_for(:female) }
+  remark = Remark { speaker: samples.dot, subject: samples.eve, phrase }
+  expect inference(party, board, remark, samples.dot)
+    == "Eve is in F, so Dot is in A, by way of the granddaughter in G."
 }
 
 test "every guest is explained once, in their own place" (recipe: Recipe) {

@@ -71,6 +71,9 @@ class Tree:
             "right": {p for p in siblings if self.x[p] > self.x[place]},
         }[link]
 
+    def drawing(self):
+        return self.sex, self.x, self.spouse, self.parents, self.cradle
+
     def blood_line(self, place):
         return {place}.union(*(self.blood_line(parent) for parent in self.parents[place]))
 
@@ -95,7 +98,13 @@ class Sheet:
             subject, phrase = re.fullmatch(r"(?:Baby )?(\w+) is my (.+)\.", said).groups()
             pairs = {(a, b) for a in self.tree.sex for b in self.called(a, phrase) if a != b}
             [number] = numbers(of_class(node, "number")[0].text)
-            self.remarks[number] = (of_class(node, "speaker")[0].text, subject, pairs)
+            self.remarks[number] = SimpleNamespace(
+                speaker=of_class(node, "speaker")[0].text,
+                subject=subject,
+                phrase=phrase,
+                pairs=pairs,
+                is_added_clue="added clue" in of_class(node, "number")[0].text,
+            )
 
     def learn(self, headwords, definition):
         if found := re.match(r"a sibling who .* your (left|right)$|a (\w+), ", definition):
@@ -137,20 +146,10 @@ class Sheet:
 
     def holds(self, placed):
         return all(
-            (placed[speaker], placed[subject]) in pairs
-            for speaker, subject, pairs in self.remarks.values()
-            if speaker in placed and subject in placed
+            (placed[remark.speaker], placed[remark.subject]) in remark.pairs
+            for remark in self.remarks.values()
+            if remark.speaker in placed and remark.subject in placed
         )
-
-    def places_left(self, name, placed, cited):
-        left = set(self.empty_places(name, placed))
-        for speaker, subject, pairs in (self.remarks[number] for number in cited):
-            assert name in (speaker, subject), f"a remark that's cited for {name} is about others"
-            other = subject if name == speaker else speaker
-            theirs = [placed[other]] if other in placed else self.empty_places(other, placed)
-            oriented = pairs if name == speaker else {(b, a) for a, b in pairs}
-            left &= {mine for mine, their in oriented if their in theirs}
-        return left
 
 
 def make(generations, level, seed):
