@@ -71,7 +71,7 @@ fn bubble(party: Party, remark: Remark, number: Int, width: Int, size: Int) -> B
   tag_width = (page.text_width(tag, 11).ceil().to_int() else panic("it's a few letters")) + 12
   body: Html = """
     <g class='remark'>{face(party.guests[remark.speaker])}
-    <path d='M{left + 10} 0 H{right - 10} q10 0 10 10 V{bubble_height - 10} q0 10 -10 10 H{left + 10} q-10 0 -10 -10 V29 l-11 -6 l11 -5 V10 q0 -10 10 -10z'
+    <path class='outline' d='M{left + 10} 0 H{right - 10} q10 0 10 10 V{bubble_height - 10} q0 10 -10 10 H{left + 10} q-10 0 -10 -10 V29 l-11 -6 l11 -5 V10 q0 -10 10 -10z'
       fill='{fill}' stroke='{page.ink}' stroke-width='1.2' stroke-linejoin='round'/>
     <rect x='{right - 8 - tag_width}' y='-7' width='{tag_width}' height='15' rx='7.5' fill='{page.accent}'/>
     <text class='number' x='{right - 8 - tag_width / 2}' y='4.5' text-anchor='middle' font-size='11'
