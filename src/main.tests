@@ -1,5 +1,5 @@
 // These tests run the real main on a simulated machine.
-import server/scenarios { CommandResult, read_file, run_command }
+import server/scenarios { CommandResult, read_file, run_command, write_file }
 
 fn with_tool(scene: fn()) { scenarios.run(main, autostart: false, scene) }
 
@@ -62,5 +62,32 @@ test "a sheet that can't be saved is reported" with scenarios {
       exit_code: 1,
       stderr: "family-tree: \"missing/sheet.svg\": no such file or folder\n",
     }
+  })
+}
+
+test "a puzzle is medium, with three generations, unless it's asked otherwise" with scenarios {
+  with_tool(() => {
+    expect run_command("--seed 7") == run_command("--seed 7 --generations 3 --level medium")
+  })
+}
+
+test "outputs replace what's there, in order, until one fails" with scenarios {
+  with_tool(() => {
+    for name in ["sheet.svg", "pairs.txt"] { write_file("{name}", "old") }
+    expect run_command("--seed 7 -r pairs.txt -k missing/key.svg -o sheet.svg").exit_code == 1
+    expect read_file("sheet.svg") == run_command("--seed 7").stdout
+    expect read_file("pairs.txt") == "old"
+  })
+}
+
+test "the relations never replace the sheet or the key" with scenarios {
+  with_tool(() => {
+    expect run_command("--seed 7 -o sheet.svg -k key.svg") == CommandResult {}
+    name = each("sheet.svg", "key.svg")
+    saved = read_file("{name}")
+    expect run_command("--seed 7 -o sheet.svg -k key.svg -r {name}")
+      == CommandResult { exit_code: 2, stderr: "family-tree: {name} is named for two outputs\n" }
+
+    expect read_file("{name}") == saved
   })
 }
