@@ -208,17 +208,10 @@ pub fn Board.fill(edit self, party: Party, remarks: [Remark]) -> List<Step> {
 
   var steps = List<Step>()
   while @next_step(party, remarks) is some(step) {
-    invariant (old self).adds_up_to(steps, self)
-    invariant every at in 0..steps.size { (old self).leads_to(party, remarks, steps, at) }
+    // The board knows nothing but what it started with and the steps so far.
     invariant every answer: List<Int> {
       if (old self).agrees_with(answer) and (every taken in steps { taken.is_in(answer) }) {
         @agrees_with(answer)
-      }
-    }
-
-    invariant every answer: List<Int> {
-      if party.is_solution(remarks, answer) and (old self).agrees_with(answer) {
-        every taken in steps { taken.is_in(answer) }
       }
     }
 

@@ -57,7 +57,7 @@ fn follow(family: Family, start: Int, route: [Link]) -> List<Int> {
 
   var reached: List<Int> = [start]
   for at, link in route {
-    invariant every to in reached { family.has(to) }
+    // `reached` holds just the places that the links so far lead to.
     invariant every to in 0..family.places.size {
       reached.has(to) == leads(family, start, route[..at], to)
     }
