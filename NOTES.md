@@ -5,6 +5,8 @@
   says so. A class that is taught otherwise has to go by the sheet.
 - Is the tree still "blank" if the baby's place is marked? Here it is. No name is filled in, but the
   sheet gives the baby's name and marks the place, so that there's somewhere to start.
+- Should every hard puzzle have mostly two-step remarks? Here that's only so on average, and in about
+  one in five, half or fewer do. Insisting on it would change the puzzles that old seeds give.
 
 ## Rules that must always hold
 1. Every remark is true, by the definitions printed on my sheet.
