@@ -13,3 +13,17 @@ code=0
 "$PROGRAM" --generations 5 2> err || code=$?
 [ "$code" = 2 ]
 grep -q -- --generations err
+
+# The key never replaces a sheet that the shell saved.
+"$PROGRAM" --seed 7 > sheet.svg
+code=0
+"$PROGRAM" --seed 7 --key page.svg > page.svg 2> err || code=$?
+cmp page.svg sheet.svg
+[ "$code" = 2 ]
+grep -q 'page.svg is named for two outputs' err
+
+# Nor is it lost without a word, in a stream whose file the sheet has replaced.
+code=0
+"$PROGRAM" --seed 7 --out page.svg --key /dev/stderr 2> page.svg || code=$?
+cmp page.svg sheet.svg
+[ "$code" = 2 ]
