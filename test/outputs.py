@@ -1,0 +1,61 @@
+#!/usr/bin/env python3
+"""Sends the sheet, the key and the relations to every mix of files, links and standard output.
+
+Each has to arrive whole and alone. At the first that would share a file with an earlier one, the
+program has to stop with 2, and leave the earlier ones as they were.
+"""
+import itertools
+import os
+import subprocess
+import tempfile
+from pathlib import Path
+
+COMMAND = [os.environ["PROGRAM"], "--seed", "7", "--level", "easy"]
+OPTIONS = ["--out", "--key", "--relations"]
+STDOUT = "/dev/stdout"
+
+# The file that each name leads to. Only "old" is there at the start.
+FILES = {"old": "old", "soft-link": "old", "hard-link": "old", "new": "new", "./new": "new"}
+
+
+def run(folder, names, redirected):
+    """A name is None if its option is left out. Standard output is "old" if it's redirected."""
+    options = [word for option, name in zip(OPTIONS, names) if name for word in (option, name)]
+    with open(folder / "old", "wb") as old:
+        os.symlink("old", folder / "soft-link")
+        os.link(folder / "old", folder / "hard-link")
+        stdout = old if redirected else subprocess.PIPE
+        return subprocess.run(COMMAND + options, cwd=folder, stdout=stdout, stderr=subprocess.PIPE)
+
+
+def check(names, redirected, texts):
+    files = {**FILES, STDOUT: "old" if redirected else "pipe"}
+    expected, ending = {}, (0, "")
+    for name, text in zip([names[0] or STDOUT, *names[1:]], texts):
+        if name is None:
+            continue
+        if any(files[name] == files[earlier] for earlier in expected):
+            ending = (2, f"family-tree: {name} is named for two outputs\n")
+            break
+        expected[name] = text
+
+    with tempfile.TemporaryDirectory(dir=".") as folder:
+        ran = run(Path(folder), names, redirected)
+        assert (ran.returncode, ran.stderr.decode()) == ending, f"it exited with {ran.returncode}"
+        if not redirected:
+            assert ran.stdout == expected.pop(STDOUT, b""), "what it printed is wrong"
+        for name, text in expected.items():
+            assert Path(folder, "old" if name == STDOUT else name).read_bytes() == text, f"{name} is wrong"
+
+
+apart = ["sheet.svg", "key.svg", "pairs.txt"]
+subprocess.run(COMMAND + [word for pair in zip(OPTIONS, apart) for word in pair], check=True)
+texts = [Path(name).read_bytes() for name in apart]
+
+for names in itertools.product([None, STDOUT, *FILES], repeat=3):
+    for redirected in [False, True]:
+        try:
+            check(names, redirected, texts)
+        except AssertionError:
+            print(f"with {dict(zip(OPTIONS, names))}{' > old' if redirected else ''}")
+            raise
