@@ -32,4 +32,6 @@
 - Places are lettered in reading order, without I and O.
 - A page that would be too tall for A4 is shrunk to fit.
 - Outputs are written in the order sheet, key, relations, and replace files that are there. If one
-  fails, the earlier ones stay. If two name the same file, the first stays and the exit code is 2.
+  fails, the earlier ones stay.
+- If two outputs would go to the same file, the first stays and the exit code is 2. That counts a
+  printed sheet, wherever the shell sends it, and any link to the file.

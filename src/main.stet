@@ -33,25 +33,32 @@ fn run(options: Options) {
   seed = options.seed else u32(Random.below(random_seeds))
   recipe = Recipe { seed, generations: options.generations, level: options.level }
   puzzle = maker.make(recipe)
-  var saved = List<cli.File>()
-  write(options.out, sheet.draw(recipe, puzzle.party, puzzle.remarks), edit saved)
-  if options.key is some(file) { write(file, key.draw(recipe, puzzle), edit saved) }
-  if options.relations is some(file) { write(file, relations.list(puzzle), edit saved) }
+  var used = List<io.Stat>()
+  write(options.out, sheet.draw(recipe, puzzle.party, puzzle.remarks), edit used)
+  if options.key is some(file) { write(file, key.draw(recipe, puzzle), edit used) }
+  if options.relations is some(file) { write(file, relations.list(puzzle), edit used) }
 }
 
 type SameFile { name: Text }
 
-// Saves the text, or prints it if there's no file. It never replaces what this run has just saved.
-fn write(file: cli.File?, text: Str, edit saved: List<cli.File>) {
-  if file is some(named) {
-    for earlier in saved {
-      if io.is_same_file(earlier.path(), named.path()) { fail SameFile { name: named.text() } }
+// Saves the text, or prints it if there's no file. It never writes to one of the `used` files,
+// which are those that this run's earlier outputs went to.
+fn write(file: cli.File?, text: Str, edit used: List<io.Stat>) {
+  // A shell's `>` may have sent standard output to a file that an option names too.
+  path: Path = file?.path() else "/dev/stdout"
+
+  // A save puts a new file in the old one's place, but a stream still leads to the old one. So both
+  // count as used.
+  if io.stat(path) is some(existing) {
+    if used.any(earlier => earlier.is_same_file(existing)) {
+      fail SameFile { name: file?.text() else "standard output" }
     }
 
-    saved.push(named)
+    used.push(existing)
   }
 
   io.save_or_print(file?.path(), add => add(text))
+  if io.stat(path) is some(written) { used.push(written) }
 }
 
 fn main() -> u8 {

@@ -17,6 +17,9 @@ STDOUT = "/dev/stdout"
 # The file that each name leads to. Only "old" is there at the start.
 FILES = {"old": "old", "soft-link": "old", "hard-link": "old", "new": "new", "./new": "new"}
 
+# The runtime adds this note of its own in a build for tests.
+NOTE = "A saved file had other names (hard links), which still have the old contents. (said once an hour)\n"
+
 
 def run(folder, names, redirected):
     """A name is None if its option is left out. Standard output is "old" if it's redirected."""
@@ -41,7 +44,8 @@ def check(names, redirected, texts):
 
     with tempfile.TemporaryDirectory(dir=".") as folder:
         ran = run(Path(folder), names, redirected)
-        assert (ran.returncode, ran.stderr.decode()) == ending, f"it exited with {ran.returncode}"
+        said = ran.stderr.decode().removeprefix(NOTE)
+        assert (ran.returncode, said) == ending, f"it exited with {ran.returncode}, and said {said!r}"
         if not redirected:
             assert ran.stdout == expected.pop(STDOUT, b""), "what it printed is wrong"
         for name, text in expected.items():
