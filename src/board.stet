@@ -99,8 +99,12 @@ pub fn Board.options(self, party: Party, remarks: [Remark], guest: Int) -> List<
 // The remarks at the indexes in `cited` leave only this place for the guest.
 pub data Step { guest: Int, place: Int, cited: List<Int> }
 
+// Whether the step cites only remarks that are by its guest or about them. Citing the whole sheet
+// would leave one place for anybody, and explain nothing.
 pub spec fn Step.cites_from(self, remarks: [Remark]) -> Bool {
-  every at in @cited { 0 <= at < remarks.size }
+  every at in @cited {
+    0 <= at < remarks.size and (remarks[at].speaker == @guest or remarks[at].subject == @guest)
+  }
 }
 
 // Whether an answer keeps to the sheet's rules, and makes every remark that the step cites true.

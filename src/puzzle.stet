@@ -21,7 +21,8 @@ pub type Puzzle {
   claim every guest in 0..@answer.size {
     @steps.count(step => step.guest == guest) == if guest == @party.baby { 0 } else { 1 }
   }
-  // No step is a guess. It follows from the remarks that it cites and the steps before it.
+  // No step is a guess. It follows from the steps before it and the remarks that it cites, each of
+  // which is by its guest or about them.
   claim every at, step in @steps {
     step.cites_from(@remarks) and every other: List<Int> {
       if step.citations_hold(@party, @remarks, other)
