@@ -7,6 +7,13 @@
   sheet gives the baby's name and marks the place, so that there's somewhere to start.
 - Should every hard puzzle have mostly two-step remarks? Here that's only so on average, and in about
   one in five, half or fewer do. Insisting on it would change the puzzles that old seeds give.
+- Should the pages fit US Letter paper too? Here they're A4 only, and on Letter, Chromium prints each
+  on two sheets. A `--paper` option would mend that.
+- Should the pages work without Helvetica, Arial or Liberation Sans? Here they don't: in a wider font,
+  such as DejaVu Sans, lines overlap and run off the page. Fixing each line's width would mend that,
+  but would stretch the text a little for everyone.
+- Should a run that can't write every output write none? Here the earlier ones stay, so a new sheet
+  can be left beside an old key. The run reports the failure, and the two show different seeds.
 
 ## Rules that must always hold
 1. Every remark is true, by the definitions printed on my sheet.
