@@ -1,19 +1,7 @@
 # Notes
 
 ## Open questions
-- Does an aunt or an uncle by marriage count? Here they do, as in everyday English, and the sheet
-  says so. A class that is taught otherwise has to go by the sheet.
-- Is the tree still "blank" if the baby's place is marked? Here it is. No name is filled in, but the
-  sheet gives the baby's name and marks the place, so that there's somewhere to start.
-- Should every hard puzzle have mostly two-step remarks? Here that's only so on average, and in about
-  one in five, half or fewer do. Insisting on it would change the puzzles that old seeds give.
-- Should the pages fit US Letter paper too? Here they're A4 only, and on Letter, Chromium prints each
-  on two sheets. A `--paper` option would mend that.
-- Should the pages work without Helvetica, Arial or Liberation Sans? Here they don't: in a wider font,
-  such as DejaVu Sans, lines overlap and run off the page. Fixing each line's width would mend that,
-  but would stretch the text a little for everyone.
-- Should a run that can't write every output write none? Here the earlier ones stay, so a new sheet
-  can be left beside an old key. The run reports the failure, and the two show different seeds.
+None.
 
 ## Rules that must always hold
 1. Every remark is true, by the definitions printed on my sheet.
@@ -22,22 +10,38 @@
 4. Nobody in the tree is married to a blood relative.
 5. The key explains every name, from the remarks that it cites and the names placed before it. I never
    have to guess.
-6. The same seed and options give me the same puzzle, so I can print its key later.
+6. The same seed and options give me the same puzzle, so I can print its key later. Old seeds keep
+   their puzzles.
+7. A sheet or a key fits on one page of the paper that I chose, with nothing cut off or overlapping.
+8. The choice of paper never changes the puzzle or its answers, so a key made for A4 marks a sheet
+   made for Letter.
 
 ## Other rules
 - A tree descends from one couple. Those who marry in have no parents or siblings in it.
 - Each couple is a wife and a husband. Nobody marries twice, so there are no half- or step-relatives.
 - Every family has cousins, and nobody in the bottom row is married.
-- The baby is a youngest child in the bottom row, never speaks, and is in at least one remark.
-- Every puzzle has at least two remarks with two steps, and at most 18 remarks.
+- The baby is a youngest child in the bottom row, never speaks, and is in at least one remark. The
+  sheet gives the baby's name and marks the place.
+- Every puzzle has at least two remarks with two steps, and at most 18 remarks. A hard one may have
+  two steps in half of its remarks or fewer, since "most" holds only on average.
 - The key cites every remark. The last woman and the last man may be in none, and go in the place
   that's left.
-- A two-step remark uses only everyday words. It's never a detour, like "my mother's husband" or
-  "my brother's cousin".
+- A two-step remark uses only everyday words, and isn't about its own speaker. Just two kinds of
+  detour are kept out:
+  - The person in the middle and the person meant are each the speaker's parent, child, sibling or
+    spouse, as in "my mother's husband".
+  - The last word alone is already true of the person meant, as in "my brother's cousin".
+- Any other two-step remark may come up, even where one word would do: "my uncle's wife" for an aunt,
+  or "my grandson's sister" for a granddaughter.
 - Age comes up only in added clues, and only between siblings whose branches could be swapped.
+- Aunts and uncles by marriage count, as the sheet says.
 - A spouse's sibling's spouse isn't called a sister- or brother-in-law.
 - Places are lettered in reading order, without I and O.
-- A page that would be too tall for A4 is shrunk to fit.
+- A page is upright, and its SVG gives the paper's size: 210 by 297 mm for A4, or 8.5 by 11 inches for
+  Letter. Nothing comes within 6 mm of the edge.
+- A page that would be too tall for its paper is shrunk evenly to fit.
+- Text is never stretched to fit, so in a font wider than Helvetica, Arial or Liberation Sans, lines
+  may overlap or run off the page.
 - Outputs are written in the order sheet, key, relations, and replace files that are there. If one
   fails, the earlier ones stay.
 - If two outputs would go to the same file, the first stays and the exit code is 2. That counts a
