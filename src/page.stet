@@ -103,7 +103,8 @@ fn wrap(text: Str, bold_count: Int, size: Int, room: Int) -> List<List<Text>> {
   lines
 }
 
-// SVG can't wrap text, so this estimates its width in Helvetica, and errs on the wide side.
+// SVG can't wrap text, so this estimates its width in Helvetica, and errs on the wide side. The
+// fonts that `document` asks for have to have the same widths.
 pub fn text_width(text: Str, size: Int) -> F64 {
   F64(text.char_list().sum(letter => hundredths_of_an_em(letter)) * size) / 100.0
 }

@@ -1,13 +1,16 @@
 #!/usr/bin/env python3
 """Measures the sheet and the key as they'd be printed, and finds what overflows or overlaps.
 
-It uses Helvetica's real widths, and not the estimate that the program wraps its text by.
+It uses Helvetica's real widths, and not the estimate that the program wraps its text by. So it
+refuses a page that asks for another font, or for anything else that it can't measure.
 """
+import copy
 import itertools
 import re
 from collections import namedtuple
+from xml.etree.ElementTree import SubElement
 
-from pages import SVG, check_each, numbers, of_class, usual_recipes, words_in
+from pages import SVG, check_each, make, numbers, of_class, usual_recipes, words_in
 
 # In thousandths of an em.
 REGULAR = {
@@ -24,6 +27,26 @@ WIDTHS = {
     for weight, table in [("normal", REGULAR), ("bold", BOLD)]
 }
 ASCENT, DESCENT = 0.73, 0.21
+
+# The three named fonts all have the widths above.
+SANS = 'Helvetica, Arial, "Liberation Sans", sans-serif'
+
+# Only a page's title is in this. It's given half as much room again as Helvetica would take.
+SERIF, SERIF_ALLOWANCE = 'Georgia, "Liberation Serif", serif', 1.5
+
+# All that a page may use. With more, such as a style or a letter-spacing, its text could be set in a
+# way that this script doesn't see.
+PAINT = "class fill stroke stroke-width stroke-linejoin stroke-linecap"
+ATTRIBUTES = {
+    "svg": "width height viewBox fill font-family",
+    "title": "",
+    "g": f"transform font-size {PAINT}",
+    "text": "class fill x y text-anchor font-family font-size font-weight",
+    "tspan": "font-weight",
+    "rect": f"x y width height rx ry {PAINT}",
+    "circle": f"cx cy r {PAINT}",
+    "path": f"d transform {PAINT}",
+}
 
 # Many printers can't reach the outer 6 mm.
 PRINTABLE = (23, 23, 794 - 23, 1123 - 23)
@@ -67,6 +90,8 @@ def text_box(node, size):
         runs += [(span.text, span.get("font-weight")), (span.tail or "", runs[0][1])]
     widths = [WIDTHS[weight][letter] * size for text, weight in runs for letter in text]
     width = sum(widths[: len("".join(node.itertext()).rstrip())])
+    if node.get("font-family") == SERIF:
+        width *= SERIF_ALLOWANCE
     before = {"start": 0, "middle": width / 2, "end": width}[node.get("text-anchor", "start")]
     left, y = float(node.get("x", 0)) - before, float(node.get("y", 0))
     return Box(left, y - ASCENT * size, left + width, y + DESCENT * size)
@@ -101,7 +126,25 @@ def check_apart(nodes, boxes):
         assert not boxes[a].meets(boxes[b]), f"{words_in(a) or a.attrib} meets {words_in(b) or b.attrib}"
 
 
+def check_fonts(page):
+    """All text has to be in the font that it's measured for, here and by the program."""
+    assert page.get("font-family") == SANS, f"the page's font is {page.get('font-family')}"
+    title = page.find(SVG + "title").text
+    for node in page.iter():
+        tag = node.tag.removeprefix(SVG)
+        assert tag in ATTRIBUTES, f"can't measure a page that has a <{tag}>"
+        unknown = set(node.attrib) - set(ATTRIBUTES[tag].split())
+        assert not unknown, f"can't measure a <{tag}> that has {unknown}"
+        font = node.get("font-family", SANS)
+        assert font == SANS or (font, node.text) == (SERIF, title), f"'{words_in(node)}' is in {font}"
+
+    for paragraph in of_class(page, "paragraph"):
+        for line in paragraph:
+            assert set(line.attrib) == {"y"}, f"'{words_in(line)}' isn't set as it was wrapped"
+
+
 def check_page(page):
+    check_fonts(page)
     assert (page.get("width"), page.get("height")) == ("210mm", "297mm"), "it isn't A4"
     assert page.get("viewBox") == "0 0 794 1123"
     boxes = dict(measure(page.find(SVG + "g")))
@@ -131,6 +174,41 @@ def check(made):
     check_page(made.key)
 
 
+def check_refused(page, what):
+    try:
+        check_page(page)
+    except AssertionError:
+        return
+    raise AssertionError(f"{what} wasn't noticed")
+
+
+def check_other_fonts_are_noticed(made):
+    """Tests this script, by changing the font of each element that a paragraph takes its own from."""
+    changes = [
+        ("font-family", '"DejaVu Sans", sans-serif'),
+        ("font-family", f"Verdana, {SANS}"),
+        ("font-family", SERIF),
+        ("style", "font: 13px monospace"),
+        ("font-weight", "bold"),
+        ("letter-spacing", "1"),
+    ]
+    for page, name in [(made.sheet, "remark"), (made.sheet, "paragraph"), (made.key, "step")]:
+        last = of_class(page, name)[-1]
+        line = of_class(last, "paragraph")[0][0]
+        nodes = [node for node in page.iter() if line in node.iter()]
+        for node, (attribute, value) in itertools.product(nodes, changes):
+            original = dict(node.attrib)
+            node.set(attribute, value)
+            check_refused(page, f"{attribute}='{value}' on a {name}'s {node.tag}")
+            node.attrib = original
+
+        styled = copy.deepcopy(page)
+        SubElement(styled, SVG + "style").text = f".{name} {{ font-family: monospace }}"
+        check_refused(styled, "a style sheet")
+        check_page(page)
+
+
 # Its sheet has the most remarks that there can be, and is shrunk.
 FULLEST = (4, "hard", 312)
 check_each(check, usual_recipes() + [FULLEST])
+check_other_fonts_are_noticed(make(*FULLEST))
