@@ -3,7 +3,7 @@ import markup
 import ./explain { Explanation }
 import ./heading
 import ./maker { Recipe }
-import ./page { Block }
+import ./page { Block, Paper }
 import ./puzzle { Puzzle }
 import ./tree
 
@@ -11,11 +11,11 @@ const title = "Answer Key"
 const text_size = 12
 const indent = 26
 
-pub fn draw(recipe: Recipe, puzzle: Puzzle) -> Text {
+pub fn draw(paper: Paper, recipe: Recipe, puzzle: Puzzle) -> Text {
   var steps = List<Block>()
   for at, explanation in explain.all(puzzle) { steps.push(step(at + 1, explanation)) }
 
-  page.document(title, [
+  page.document(paper, title, [
     heading.draw(title, recipe),
     tree.draw(puzzle.party, place => name_in(puzzle, place)),
     page.two_columns(steps, 9),

@@ -4,6 +4,7 @@ import io
 import ./grow { Generations }
 import ./key
 import ./maker { Level, Recipe }
+import ./page { Paper }
 import ./relations
 import ./sheet
 
@@ -12,6 +13,7 @@ data Options {
   generations: Generations = 3,  // how many rows the tree has
   level: Level = :medium,        // how hard the puzzle is
   seed: u32?,                    // make the puzzle with this number, and not a random one
+  paper: Paper = :a4,            // what the sheet and the key will be printed on
   out: cli.File?,                // save the sheet here, and don't print it
   key: cli.File?,                // also save the answer key, as SVG
   relations: cli.File?,          // also save how each pair is related, as text
@@ -21,6 +23,7 @@ Options is cli.Cli {
   generations as "-g --generations",
   level as "-l --level",
   seed as "-s --seed",
+  paper as "-p --paper",
   out as "-o --out",
   key as "-k --key",
   relations as "-r --relations"
@@ -34,8 +37,11 @@ fn run(options: Options) {
   recipe = Recipe { seed, generations: options.generations, level: options.level }
   puzzle = maker.make(recipe)
   var used = List<io.Stat>()
-  write(options.out, sheet.draw(recipe, puzzle.party, puzzle.remarks), edit used)
-  if options.key is some(file) { write(file, key.draw(recipe, puzzle), edit used) }
+  write(options.out, sheet.draw(options.paper, recipe, puzzle.party, puzzle.remarks), edit used)
+  if options.key is some(file) {
+    write(file, key.draw(options.paper, recipe, puzzle), edit used)
+  }
+
   if options.relations is some(file) { write(file, relations.list(puzzle), edit used) }
 }
 

@@ -91,3 +91,44 @@ test "the relations never replace the sheet or the key" with scenarios {
     expect read_file("{name}") == saved
   })
 }
+
+test "the paper applies to the sheet, printed or saved, and to the key" with scenarios {
+  with_tool(() => {
+    (paper, size) =
+      each(("a4", "width='210mm' height='297mm'"), ("letter", "width='8.5in' height='11in'"))
+    recipe = each("--seed 7 --level easy", "-g 4 -l hard -s 312", "-g 4 -l hard -s 100082")
+    expect run_command("{recipe} --paper {paper} --out sheet.svg --key key.svg") == CommandResult {}
+    expect read_file("sheet.svg")?.contains(size) == true
+    expect read_file("key.svg")?.contains(size) == true
+    expect read_file("sheet.svg") == run_command("{recipe} -p {paper}").stdout
+  })
+}
+
+test "the paper is A4, unless it's asked otherwise" with scenarios {
+  with_tool(() => {
+    expect run_command("--seed 7 -k default.svg") == run_command("--seed 7 -k a4.svg --paper a4")
+    expect read_file("default.svg") == read_file("a4.svg")
+  })
+}
+
+test "any other paper is refused, and nothing is written" with scenarios {
+  with_tool(() => {
+    paper = each("legal", "A4", "let")
+    expect run_command("--seed 7 --paper {paper} --out sheet.svg -k key.svg -r pairs.txt")
+      == CommandResult {
+        exit_code: 2,
+        stderr: "family-tree: --paper has to be one of a4, letter (see --help)\n",
+      }
+
+    for name in ["sheet.svg", "key.svg", "pairs.txt"] { expect read_file("{name}") is none }
+  })
+}
+
+test "the key never replaces the sheet on Letter paper either" with scenarios {
+  with_tool(() => {
+    expect run_command("--seed 7 --paper letter --out page.svg --key page.svg")
+      == CommandResult { exit_code: 2, stderr: "family-tree: page.svg is named for two outputs\n" }
+
+    expect read_file("page.svg") == run_command("--seed 7 --paper letter").stdout
+  })
+}

@@ -1,13 +1,19 @@
-// Sets text, and stacks blocks of drawing on an A4 page. Lengths are in CSS pixels.
+// Sets text, and stacks blocks of drawing on a page. Lengths are in CSS pixels.
 import markup
 
-const page_width = 794
-const page_height = 1123
+// A paper's size in pixels, and as it's printed.
+pub table Paper | width: Int | height: Int | printed_width: Str | printed_height: Str {
+  a4            | 794        | 1123        | "210mm"            | "297mm"
+  letter        | 816        | 1056        | "8.5in"            | "11in"
+}
+
 const margin = 37
 const least_gap = 14
 const most_gap = 44
 
-pub const width = page_width - 2 * margin
+// Blocks are drawn for the narrower paper and centered on either, so their lines break alike on
+// both.
+pub const width = Paper.a4.width - 2 * margin
 
 pub const ink = "#2b2a3a"
 pub const faint_ink = "#66657a"
@@ -47,18 +53,18 @@ pub fn two_columns(blocks: [Block], gap: Int) -> Block {
 
 // Returns an SVG file of one page, with the blocks spread down it. If they're too tall, they
 // shrink.
-pub fn document(title: Str, blocks: [Block]) -> Text {
-  room = page_height - 2 * margin
+pub fn document(paper: Paper, title: Str, blocks: [Block]) -> Text {
+  room = paper.height - 2 * margin
   spare = room - stack(blocks, 0).height
   content = stack(blocks, (spare / max(blocks.size - 1, 1)).clamp(least_gap, most_gap))
   scale = min(1.0, F64(room) / F64(content.height))
-  left = (F64(page_width) - F64(width) * scale) / 2.0
+  left = (F64(paper.width) - F64(width) * scale) / 2.0
   svg: Html = """
-    <svg xmlns='http://www.w3.org/2000/svg' width='210mm' height='297mm'
-      viewBox='0 0 {page_width} {page_height}' fill='{ink}'
+    <svg xmlns='http://www.w3.org/2000/svg' width='{paper.printed_width}' height='{paper.printed_height}'
+      viewBox='0 0 {paper.width} {paper.height}' fill='{ink}'
       font-family='Helvetica, Arial, "Liberation Sans", sans-serif'>
     <title>{title}</title>
-    <rect width='{page_width}' height='{page_height}' fill='white'/>
+    <rect width='{paper.width}' height='{paper.height}' fill='white'/>
     <g transform='translate({left.to_fixed(1)} {margin}) scale({scale.to_fixed(3)})'>
     {content.body}</g>
     </svg>

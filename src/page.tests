@@ -17,6 +17,13 @@ test "two columns share the height" {
 }
 
 test "only what's too tall for the page shrinks" {
-  expect document("", [Block { height: 1049, body: "" }]).contains("scale(1.000)")
-  expect document("", [Block { height: 2098, body: "" }]).contains("scale(0.500)")
+  (paper, room) = each((Paper.a4, 1049), (Paper.letter, 982))
+  expect document(paper, "", [Block { height: room, body: "" }]).contains("scale(1.000)")
+  expect document(paper, "", [Block { height: room + 1, body: "" }]).contains("scale(0.999)")
+  expect document(paper, "", [Block { height: 2 * room, body: "" }]).contains("scale(0.500)")
+}
+
+test "the blocks are centered across Letter paper, shrunk or not" {
+  expect document(:letter, "", [Block { height: 982, body: "" }]).contains("translate(48.0 37)")
+  expect document(:letter, "", [Block { height: 1964, body: "" }]).contains("translate(228.0 37)")
 }

@@ -4,15 +4,15 @@ import markup
 import ./family { Sex }
 import ./heading
 import ./maker { Recipe }
-import ./page { Block }
+import ./page { Block, Paper }
 import ./party { Guest, Party, Remark }
 import ./tree
 import ./words { Tie }
 
 const title = "Fill In the Family Tree"
 
-pub fn draw(recipe: Recipe, party: Party, remarks: [Remark]) -> Text {
-  page.document(title, [
+pub fn draw(paper: Paper, recipe: Recipe, party: Party, remarks: [Remark]) -> Text {
+  page.document(paper, title, [
     page.stack([heading.draw(title, recipe), introduction(party)], 6),
     tree.draw(party, _ => ""),
     page.stack(Sex.all.map(sex => name_list(party, sex)), 6),

@@ -4,7 +4,7 @@ import ./words { Phrase }
 
 fn small_sheet() -> Text {
   recipe = Recipe { seed: 0, generations: 3, level: :easy }
-  draw(recipe, samples.small_party(), samples.small_remarks())
+  draw(:a4, recipe, samples.small_party(), samples.small_remarks())
 }
 
 test "the sheet has an empty place for each guest, and a bubble for each remark" {

@@ -8,6 +8,7 @@ cmp printed.svg sheet.svg
 grep -q 'has arrived' sheet.svg
 
 "$PROGRAM" --help | grep -q usage
+"$PROGRAM" --help | grep -q -- '-p, --paper.*a4, letter'
 
 code=0
 "$PROGRAM" --generations 5 2> err || code=$?
