@@ -152,8 +152,9 @@ class Sheet:
         )
 
 
-def make(generations, level, seed):
+def make(generations, level, seed, paper=None):
     options = ["--generations", str(generations), "--level", level, "--seed", str(seed)]
+    options += ["--paper", paper] if paper else []
     outputs = ["-o", "sheet.svg", "-k", "key.svg", "-r", "pairs.txt"]
     subprocess.run([os.environ["PROGRAM"], *options, *outputs], check=True)
     with open("pairs.txt", encoding="utf-8") as pairs:
@@ -161,6 +162,7 @@ def make(generations, level, seed):
             generations=generations,
             level=level,
             seed=seed,
+            paper=paper,
             sheet=ElementTree.parse("sheet.svg").getroot(),
             key=ElementTree.parse("key.svg").getroot(),
             relations=pairs.read(),
@@ -172,13 +174,17 @@ def usual_recipes():
     return list(itertools.product([3, 4], ["easy", "medium", "hard"], range(seeds)))
 
 
-def check_each(check, recipes):
+# The first has the most remarks that there can be. On Letter, their sheets and keys are all shrunk.
+CROWDED = [(4, "hard", 312), (4, "hard", 100_082)]
+
+
+def check_each(check, recipes, paper=None):
     """Calls `check` on each recipe's pages, and returns what it returns, by recipe."""
     results = {}
     for recipe in recipes:
         try:
-            results[recipe] = check(make(*recipe))
+            results[recipe] = check(make(*recipe, paper))
         except Exception:
-            print("with --generations {} --level {} --seed {}".format(*recipe))
+            print("with --generations {} --level {} --seed {}".format(*recipe), f"on {paper or 'a4'}")
             raise
     return results

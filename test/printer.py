@@ -6,11 +6,12 @@ refuses a page that asks for another font, or for anything else that it can't me
 """
 import copy
 import itertools
+import math
 import re
 from collections import namedtuple
 from xml.etree.ElementTree import SubElement
 
-from pages import SVG, check_each, make, numbers, of_class, usual_recipes, words_in
+from pages import CROWDED, SVG, check_each, make, numbers, of_class, usual_recipes, words_in
 
 # In thousandths of an em.
 REGULAR = {
@@ -48,8 +49,11 @@ ATTRIBUTES = {
     "path": f"d transform {PAINT}",
 }
 
+# Each paper's width and height as its SVG has to give them, and in pixels, at 96 to the inch.
+PAPERS = {"a4": (("210mm", "297mm"), (794, 1123)), "letter": (("8.5in", "11in"), (816, 1056))}
+
 # Many printers can't reach the outer 6 mm.
-PRINTABLE = (23, 23, 794 - 23, 1123 - 23)
+EDGE = 23
 
 
 class Box(namedtuple("Box", "left top right bottom")):
@@ -71,17 +75,24 @@ def points_of(path):
     x, y, points = 0, 0, []
     for command, arguments in re.findall(r"([A-Za-y])([^A-Za-z]*)", path):
         *first, last = numbers(arguments)
-        if command == "M":
+        if command in "ML":
             x, y = first[-1], last
         elif command == "H":
             x = last
         elif command == "V":
             y = last
         else:
-            assert command in "lq", f"can't follow {path}"
+            assert command in "lqc", f"can't follow {path}"
+            controls = zip(first[:-1:2], first[1::2])
+            points += [(x + across, y + down) for across, down in controls]
             x, y = x + first[-1], y + last
         points.append((x, y))
     return points
+
+
+def turned(points, degrees):
+    cos, sin = math.cos(math.radians(degrees)), math.sin(math.radians(degrees))
+    return [(x * cos - y * sin, x * sin + y * cos) for x, y in points]
 
 
 def text_box(node, size):
@@ -98,13 +109,18 @@ def text_box(node, size):
 
 
 def measure(node, x=0, y=0, scale=1, size=None):
-    """Yields each text, rectangle, bubble and line of descent, with its box on the paper."""
+    """Yields each text and shape, with its box on the paper."""
+    degrees = 0
     for name, arguments in re.findall(r"(\w+)\((.*?)\)", node.get("transform", "")):
         values = [float(value) for value in arguments.split()]
         if name == "translate":
             x, y = x + values[0] * scale, y + values[1] * scale
         elif name == "scale":
+            assert len(set(values)) == 1, "the page is stretched"
             scale *= values[0]
+        else:
+            assert (name, node.tag) == ("rotate", SVG + "path"), f"can't follow {name}"
+            [degrees] = values
 
     size, box = float(node.get("font-size", size or 0)), None
     if node.tag == SVG + "text":
@@ -112,8 +128,11 @@ def measure(node, x=0, y=0, scale=1, size=None):
     elif node.tag == SVG + "rect":
         left, top, width, height = (float(node.get(name, 0)) for name in ["x", "y", "width", "height"])
         box = Box(left, top, left + width, top + height)
-    elif node.get("class") in ("outline", "descent") and node.get("d"):
-        box = around(points_of(node.get("d")))
+    elif node.tag == SVG + "circle":
+        cx, cy, r = (float(node.get(name)) for name in ["cx", "cy", "r"])
+        box = Box(cx - r, cy - r, cx + r, cy + r)
+    elif node.get("d"):
+        box = around(turned(points_of(node.get("d")), degrees))
 
     if box:
         yield node, Box(*(start + length * scale for start, length in zip([x, y, x, y], box)))
@@ -143,13 +162,18 @@ def check_fonts(page):
             assert set(line.attrib) == {"y"}, f"'{words_in(line)}' isn't set as it was wrapped"
 
 
-def check_page(page):
+def check_page(page, paper):
     check_fonts(page)
-    assert (page.get("width"), page.get("height")) == ("210mm", "297mm"), "it isn't A4"
-    assert page.get("viewBox") == "0 0 794 1123"
-    boxes = dict(measure(page.find(SVG + "g")))
+    printed, (width, height) = PAPERS[paper]
+    assert (page.get("width"), page.get("height")) == printed, f"it isn't {paper}"
+    assert page.get("viewBox") == f"0 0 {width} {height}"
+    _title, background, content = page
+    assert background.attrib == {"width": str(width), "height": str(height), "fill": "white"}
+
+    printable = Box(EDGE, EDGE, width - EDGE, height - EDGE)
+    boxes = dict(measure(content))
     for node, box in boxes.items():
-        assert Box(*PRINTABLE).holds(box), f"{words_in(node) or node.attrib} is off the page"
+        assert printable.holds(box), f"{words_in(node) or node.attrib} is off the page"
 
     places = [place.find(SVG + "rect") for place in of_class(page, "place")]
     for place, shape in zip(of_class(page, "place"), places):
@@ -170,13 +194,13 @@ def check_page(page):
 
 
 def check(made):
-    check_page(made.sheet)
-    check_page(made.key)
+    check_page(made.sheet, made.paper)
+    check_page(made.key, made.paper)
 
 
-def check_refused(page, what):
+def check_refused(page, paper, what):
     try:
-        check_page(page)
+        check_page(page, paper)
     except AssertionError:
         return
     raise AssertionError(f"{what} wasn't noticed")
@@ -199,16 +223,15 @@ def check_other_fonts_are_noticed(made):
         for node, (attribute, value) in itertools.product(nodes, changes):
             original = dict(node.attrib)
             node.set(attribute, value)
-            check_refused(page, f"{attribute}='{value}' on a {name}'s {node.tag}")
+            check_refused(page, made.paper, f"{attribute}='{value}' on a {name}'s {node.tag}")
             node.attrib = original
 
         styled = copy.deepcopy(page)
         SubElement(styled, SVG + "style").text = f".{name} {{ font-family: monospace }}"
-        check_refused(styled, "a style sheet")
-        check_page(page)
+        check_refused(styled, made.paper, "a style sheet")
+        check_page(page, made.paper)
 
 
-# Its sheet has the most remarks that there can be, and is shrunk.
-FULLEST = (4, "hard", 312)
-check_each(check, usual_recipes() + [FULLEST])
-check_other_fonts_are_noticed(make(*FULLEST))
+for paper in PAPERS:
+    check_each(check, usual_recipes() + CROWDED, paper)
+check_other_fonts_are_noticed(make(*CROWDED[0], "a4"))
