@@ -15,6 +15,11 @@ None.
 7. A sheet or a key fits on one page of the paper that I chose, with nothing cut off or overlapping.
 8. The choice of paper never changes the puzzle or its answers, so a key made for A4 marks a sheet
    made for Letter.
+9. The language never changes the tree or the answers, so a key in one language marks a sheet in
+   another.
+10. A pupil who reads only the Spanish or French sheet, by its own definitions, finds every remark
+    true and just one placement.
+11. Every sentence of a key is true by the words of its own language.
 
 ## Other rules
 - A tree descends from one couple. Those who marry in have no parents or siblings in it.
@@ -36,6 +41,17 @@ None.
 - Age comes up only in added clues, and only between siblings whose branches could be swapped.
 - Aunts and uncles by marriage count, as the sheet says.
 - A spouse's sibling's spouse isn't called a sister- or brother-in-law.
+- In Spanish and French a cousin or a second cousin has a sex, even in the middle of a remark or a
+  line of the relations. It's the one that makes the sentence true, and the woman's word where either
+  would. Every other word means what the English one does.
+- A Spanish or French key places the names in the English key's order, and cites the same remarks,
+  even one that it could do without. It lists just the places that the translated remark allows.
+- A Spanish or French definition names both sexes at every step, and never lets a man's word stand
+  for both. To stay short it may use another kinship word, which the sheet then defines too.
+- Before a, e, i, o or u, French has `l'`, `d'` and `mon`. Before H or Y it keeps `de`. Apostrophes
+  are straight. A no-break space comes before `:` and `!`, and inside « ».
+- The Spanish and French pages call the pupil `tú` and `tu`.
+- Messages stay in English, and so does the line with the seed, which ends in ` · es` or ` · fr`.
 - Places are lettered in reading order, without I and O.
 - A page is upright, and its SVG gives the paper's size: 210 by 297 mm for A4, or 8.5 by 11 inches for
   Letter. Nothing comes within 6 mm of the edge.
