@@ -120,3 +120,24 @@ pub fn Kinship.describes(self, from: Int, phrase: Phrase, to: Int) -> Bool {
     @is_called(from, via, middle) and @is_called(middle, phrase.word, to)
   }
 }
+
+// Whether the chain's words lead from `from` to `to`, one relative at a time.
+fn Kinship.joins(self, from: Int, chain: [Word], to: Int) -> Bool {
+  first = chain.first() else return from == to
+  any middle in 0..@family.size() {
+    @is_called(from, first, middle) and @joins(middle, chain[1..], to)
+  }
+}
+
+// Gives each cousin in a true chain a sex that keeps it true. Where either would, it's a woman.
+pub fn Kinship.with_sexes(self, from: Int, chain: [Word], to: Int) -> List<Word> {
+  var sexed = copy chain
+  for at, word in chain {
+    if word.sex is none {
+      sexed[at].sex = :female
+      if not @joins(from, sexed, to) { sexed[at].sex = :male }
+    }
+  }
+
+  sexed
+}

@@ -81,6 +81,20 @@ test "two steps go through a relative whom the first word fits" {
   expect not kinship.describes(7, sisters_father, 2)  // She only has a brother.
 }
 
+test "a cousin gets the sex that makes a chain true, and is a woman where either would" {
+  kinship = Kinship(samples.four_generations())
+  (cousin, father) = (Tie.cousin.word_for(:female), Tie.parent.word_for(:male))
+  (woman, man) = (Word { tie: :cousin, sex: :female }, Word { tie: :cousin, sex: :male })
+  expect kinship.with_sexes(7, [cousin], 10) == [man]
+  expect kinship.with_sexes(7, [cousin, father], 5) == [man, father]
+  expect kinship.with_sexes(10, [cousin, father], 2) == [woman, father]
+  expect kinship.with_sexes(7, [cousin, cousin], 9) == [man, man]
+
+  // There's a woman among these cousins, but only the man has a sister.
+  sister = Tie.sibling.word_for(:female)
+  expect kinship.with_sexes(10, [cousin, sister], 7) == [man, sister]
+}
+
 // The model finds relatives as a genealogist does, by counting the generations from each of two
 // people up to their nearest common ancestor. It knows nothing of routes.
 

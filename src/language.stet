@@ -4,6 +4,9 @@ import ./words { Tie, Word }
 
 pub type Language = en | es | fr
 
+// English is alone in having one word for a cousin of either sex.
+pub fn Language.tells_every_sex(self) -> Bool { self != :en }
+
 table in_spanish(tie: Tie) -> (Str, Str) {
   :parent            => ("madre", "padre")
   :child             => ("hija", "hijo")

@@ -3,6 +3,7 @@ import cli
 import io
 import ./grow { Generations }
 import ./key
+import ./language { Language }
 import ./maker { Level, Recipe }
 import ./page { Paper }
 import ./relations
@@ -14,6 +15,7 @@ data Options {
   level: Level = :medium,        // how hard the puzzle is
   seed: u32?,                    // make the puzzle with this number, and not a random one
   paper: Paper = :a4,            // what the sheet and the key will be printed on
+  language: Language = :en,      // English, Spanish or French, for the pages and the relations
   out: cli.File?,                // save the sheet here, and don't print it
   key: cli.File?,                // also save the answer key, as SVG
   relations: cli.File?,          // also save how each pair is related, as text
@@ -24,6 +26,7 @@ Options is cli.Cli {
   level as "-l --level",
   seed as "-s --seed",
   paper as "-p --paper",
+  language as "--language",
   out as "-o --out",
   key as "-k --key",
   relations as "-r --relations"
@@ -42,7 +45,9 @@ fn run(options: Options) {
     write(file, key.draw(options.paper, recipe, puzzle), edit used)
   }
 
-  if options.relations is some(file) { write(file, relations.list(puzzle), edit used) }
+  if options.relations is some(file) {
+    write(file, relations.list(options.language, puzzle), edit used)
+  }
 }
 
 type SameFile { name: Text }

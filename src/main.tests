@@ -241,3 +241,47 @@ test "the relations are listed in full beside a sheet for Letter" with scenarios
       == CommandResult { stdout: listed }
   })
 }
+
+// The owner's lists, each named for its language, generations, level and seed.
+const owners_relations = embed "../test/relations/"
+
+test "the relations are the English lines, translated in order" with scenarios {
+  set_time_limit(120s)
+  with_tool(() => {
+    (language, generations, level, seed, paper) = each(
+      ("es", 3, "easy", 7, "a4"),
+      ("fr", 3, "easy", 7, "a4"),
+      ("es", 3, "hard", 135, "a4"),
+      ("fr", 4, "hard", 100_082, "letter"),
+      ("es", 4, "hard", 312, "letter"),
+      ("fr", 4, "medium", 12, "a4"),
+    )
+    wanted = "{language}-{generations}-{level}-{seed}.txt"
+    (_, listed) = owners_relations.first_where(((name, _)) => name == wanted) else panic("no list")
+    options = "-g {generations} -l {level} -s {seed} --language {language} --paper {paper}"
+    expect run_command("{options} --out sheet.svg --key key.svg --relations /dev/stdout")
+      == CommandResult { stdout: listed.utf8_lossy() }
+  })
+}
+
+test "the language is English, unless it's asked otherwise" with scenarios {
+  with_tool(() => {
+    expect run_command("-s 7 -l easy -k default.svg -r default.txt")
+      == run_command("-s 7 -l easy -k en.svg -r en.txt --language en")
+    expect read_file("default.svg") == read_file("en.svg")
+    expect read_file("default.txt") == read_file("en.txt")
+  })
+}
+
+test "any other language is refused, and nothing is written" with scenarios {
+  with_tool(() => {
+    language = each("de", "ES", "spanish", "e")
+    expect run_command("--seed 7 --language {language} --out sheet.svg -k key.svg -r pairs.txt")
+      == CommandResult {
+        exit_code: 2,
+        stderr: "family-tree: --language has to be one of en, es, fr (see --help)\n",
+      }
+
+    for name in ["sheet.svg", "key.svg", "pairs.txt"] { expect read_file("{name}") is none }
+  })
+}

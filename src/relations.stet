@@ -1,18 +1,23 @@
 // Lists how each pair in a puzzle's family is related, for a teacher to ask further questions from.
 import ./kinship { Kinship }
+import ./language { Language }
 import ./puzzle { Puzzle }
 import ./words { Word }
 
-pub fn list(puzzle: Puzzle) -> Text {
-  guests = puzzle.party.guests
+pub fn list(language: Language, puzzle: Puzzle) -> Text {
+  (guests, kinship) = (puzzle.party.guests, puzzle.party.kinship)
   var sections = List<Text>()
   for from, guest in guests {
-    chains = shortest_chains(puzzle.party.kinship, puzzle.answer[from])
+    chains = shortest_chains(kinship, puzzle.answer[from])
     var section = ""
     for to, relative in guests {
       if to == from { continue }
-      chain = chains[puzzle.answer[to]] else panic("everyone is joined to the tree")
-      section.add("{relative.name} is {guest.name}'s {words.chain_text(chain)}.\n")
+      var chain = chains[puzzle.answer[to]] else panic("everyone is joined to the tree")
+      if language.tells_every_sex() {
+        chain = kinship.with_sexes(puzzle.answer[from], chain, puzzle.answer[to])
+      }
+
+      section.add("{language.statement(relative.name, guest.name, chain)}.\n")
     }
 
     sections.push(section)

@@ -9,6 +9,7 @@ grep -q 'has arrived' sheet.svg
 
 "$PROGRAM" --help | grep -q usage
 "$PROGRAM" --help | grep -q -- '-p, --paper.*a4, letter'
+"$PROGRAM" --help | grep -q -- '--language.*en, es, fr'
 
 code=0
 "$PROGRAM" --generations 5 2> err || code=$?
