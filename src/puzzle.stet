@@ -1,7 +1,9 @@
 // A finished puzzle. The only way to make one is to solve it from what the sheet shows, so whatever
 // chose the remarks needn't be trusted.
 import ./board { Board, Solver, Step }
+import ./language { Language }
 import ./party { Party, Remark }
+import ./words { Phrase }
 
 pub type Puzzle {
   pub readonly party: Party,
@@ -41,4 +43,18 @@ pub fn Puzzle.solved(take party: Party, take remarks: List<Remark>, solver: Solv
   answer = try board.answer()
   if not party.fits(remarks, answer) { return none }
   Puzzle { party, remarks, steps, answer }
+}
+
+// Returns the same puzzle, with remarks that mean what they will in this language. A cousin with a
+// sex says more than one without, so the steps still leave one place each.
+pub fn Puzzle.translated(self, language: Language) -> Puzzle {
+  if not language.tells_every_sex() { return self }
+  Puzzle { ..self, remarks: @remarks.map(remark => @with_sexes(remark)) }
+}
+
+fn Puzzle.with_sexes(self, remark: Remark) -> Remark {
+  (from, to) = (@answer[remark.speaker], @answer[remark.subject])
+  chain = @party.kinship.with_sexes(from, remark.phrase.words(), to)
+  via = if remark.has_two_steps() { chain[0] } else { none }
+  Remark { ..remark, phrase: Phrase { via, word: chain[chain.size - 1] } }
 }
