@@ -1,5 +1,6 @@
 // The top of a page: bunting, a title, and the options that make this puzzle again.
 import markup
+import ./language { Language }
 import ./maker { Recipe }
 import ./page { Block }
 
@@ -7,11 +8,13 @@ const flag_colors: List<Text> = ["#e8839b", "#f6c85f", "#7cc7b8", "#8fb3e8"]
 const flags_per_string = 8
 const flag_spacing = 30
 
-pub fn draw(title: Str, recipe: Recipe) -> Block {
+pub fn draw(language: Language, title: Str, recipe: Recipe) -> Block {
+  // These stay in English, since they're what has to be typed.
+  options = if language == :en { recipe.text() } else { "{recipe.text()} · {language.name}" }
   body: Html = """
     {bunting()}
     <text y='60' font-size='28' font-weight='bold' font-family='Georgia, "Liberation Serif", serif'>{title}</text>
-    <text x='{page.width}' y='60' text-anchor='end' font-size='11' fill='{page.faint_ink}'>{recipe.text()}</text>
+    <text x='{page.width}' y='60' text-anchor='end' font-size='11' fill='{page.faint_ink}'>{options}</text>
 
     """
   Block { height: 66, body }

@@ -2,22 +2,28 @@
 import markup
 import ./explain { Explanation }
 import ./heading
+import ./language { Language }
 import ./maker { Recipe }
 import ./page { Block, Paper }
 import ./puzzle { Puzzle }
 import ./tree
 
-const title = "Answer Key"
+table title(language: Language) -> Str {
+  :en => "Answer Key"
+  :es => "Solución"
+  :fr => "Corrigé"
+}
+
 const text_size = 12
 const indent = 26
 
-pub fn draw(paper: Paper, recipe: Recipe, puzzle: Puzzle) -> Text {
+pub fn draw(paper: Paper, language: Language, recipe: Recipe, puzzle: Puzzle) -> Text {
   var steps = List<Block>()
-  for at, explanation in explain.all(puzzle) { steps.push(step(at + 1, explanation)) }
+  for at, explanation in explain.all(language, puzzle) { steps.push(step(at + 1, explanation)) }
 
-  page.document(paper, title, [
-    heading.draw(title, recipe),
-    tree.draw(puzzle.party, place => name_in(puzzle, place)),
+  page.document(paper, title(language), [
+    heading.draw(language, title(language), recipe),
+    tree.draw(language, puzzle.party, place => name_in(puzzle, place)),
     page.two_columns(steps, 9),
   ])
 }

@@ -38,11 +38,11 @@ const random_seeds = 1_000_000
 fn run(options: Options) {
   seed = options.seed else u32(Random.below(random_seeds))
   recipe = Recipe { seed, generations: options.generations, level: options.level }
-  puzzle = maker.make(recipe)
+  puzzle = maker.make(recipe).translated(options.language)
   var used = List<io.Stat>()
   write(options.out, sheet.draw(options.paper, recipe, puzzle.party, puzzle.remarks), edit used)
   if options.key is some(file) {
-    write(file, key.draw(options.paper, recipe, puzzle), edit used)
+    write(file, key.draw(options.paper, options.language, recipe, puzzle), edit used)
   }
 
   if options.relations is some(file) {

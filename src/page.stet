@@ -118,11 +118,11 @@ pub fn text_width(text: Str, size: Int) -> F64 {
 fn hundredths_of_an_em(letter: Char) -> Int {
   match letter {
     'i' | 'j' | 'l' | '\'' => 23
-    ' ' | '.' | ',' | ':' | '!' | 'f' | 't' | 'I' => 28
+    ' ' | '.' | ',' | ':' | '!' | 'f' | 't' | 'I' | 'í' | '\u{a0}' => 28
     'r' | '-' | '(' | ')' | '“' | '”' => 34
     'c' | 'k' | 's' | 'v' | 'x' | 'y' | 'z' => 50
     'm' | 'M' => 84
-    'W' => 95
+    'W' | 'œ' => 95
     'w' | 'A'..='Z' => 76
     else => 56
   }

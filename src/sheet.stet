@@ -13,8 +13,8 @@ const title = "Fill In the Family Tree"
 
 pub fn draw(paper: Paper, recipe: Recipe, party: Party, remarks: [Remark]) -> Text {
   page.document(paper, title, [
-    page.stack([heading.draw(title, recipe), introduction(party)], 6),
-    tree.draw(party, _ => ""),
+    page.stack([heading.draw(:en, title, recipe), introduction(party)], 6),
+    tree.draw(:en, party, _ => ""),
     page.stack(Sex.all.map(sex => name_list(party, sex)), 6),
     bubbles(party, remarks),
     definitions(remarks, size: if recipe.generations == 3 { 13 } else { 11 }),

@@ -1,6 +1,7 @@
 // Draws the family tree.
 import markup
 import ./family { Family, Sex }
+import ./language { Language }
 import ./layout
 import ./page { Block }
 import ./party { Party }
@@ -18,9 +19,11 @@ const letters = "ABCDEFGHJKLMNPQRSTUVWXYZ"
 
 pub fn letter(place: Int) -> Str { letters[place..place + 1] }
 
-pub table shape_name(sex: Sex) -> Str {
-  :female => "oval"
-  :male   => "box"
+table baby_label(language: Language, sex: Sex) -> Str {
+  :en | _       => "the baby"
+  :es | :female => "la bebé"
+  :es | :male   => "el bebé"
+  :fr | _       => "le bébé"
 }
 
 table tint(sex: Sex) -> Str {
@@ -38,7 +41,7 @@ pub fn shape(sex: Sex, x: Int, y: Int, width: Int, height: Int) -> Html {
 }
 
 // `filling` draws what's written in a place, around 0, 0.
-pub fn draw(party: Party, filling: fn(Int) -> Html) -> Block {
+pub fn draw(language: Language, party: Party, filling: fn(Int) -> Html) -> Block {
   family = party.kinship.family
   columns = layout.columns(family)
   column = min(page.width / columns, widest_column)
@@ -56,7 +59,7 @@ pub fn draw(party: Party, filling: fn(Int) -> Html) -> Block {
   }
 
   for at, place in family.places {
-    mark = if at == party.cradle { baby_mark() } else { "" }
+    mark = if at == party.cradle { baby_mark(baby_label(language, place.sex)) } else { "" }
     parts.push("""
       <g class='place' transform='translate({xs[at]} {ys[at]})'>
       {shape(place.sex, 0, 0, width, place_height)}{letter_badge(at, width)}{mark}{filling(at)}</g>
@@ -95,10 +98,10 @@ fn letter_badge(place: Int, width: Int) -> Html {
     """
 }
 
-fn baby_mark() -> Html {
+fn baby_mark(label: Str) -> Html {
   """
     <g class='baby' transform='translate(0 {place_height / 2 + 4})' fill='{page.accent}'>
     <path d='M-26 13 c-11 -7 -4 -15 0 -9 c4 -6 11 2 0 9z'/>
-    <text x='-17' y='12' font-size='12' font-weight='bold'>the baby</text></g>
+    <text x='-17' y='12' font-size='12' font-weight='bold'>{label}</text></g>
     """
 }
