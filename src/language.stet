@@ -2,7 +2,11 @@
 // them.
 import ./words { Tie, Word }
 
-pub type Language = en | es | fr
+pub table Language | and_word: Str | or_word: Str {
+  en               | "and"         | "or"
+  es               | "y"           | "o"
+  fr               | "et"          | "ou"
+}
 
 // English is alone in having one word for a cousin of either sex.
 pub fn Language.tells_every_sex(self) -> Bool { self != :en }
@@ -81,12 +85,22 @@ fn Language.my(self, word: Word) -> Text {
   match self {
     :en => "my {noun}"
     :es => "mi {noun}"
-    :fr => if word.sex == :female and not starts_with_vowel(noun) {
-      "ma {noun}"
-    } else {
-      "mon {noun}"
-    }
+    :fr => if takes_ma(word) { "ma {noun}" } else { "mon {noun}" }
   }
+}
+
+pub fn Language.your(self, word: Word) -> Text {
+  noun = @noun(word)
+  match self {
+    :en => "your {noun}"
+    :es => "tu {noun}"
+    :fr => if takes_ma(word) { "ta {noun}" } else { "ton {noun}" }
+  }
+}
+
+// Even a woman is "mon" or "ton" before a vowel.
+fn takes_ma(word: Word) -> Bool {
+  word.sex == :female and not starts_with_vowel(Language.fr.noun(word))
 }
 
 // Puts "of" before a name or a relative, as in "del primo", "du cousin" and "d'Arthur".

@@ -56,7 +56,7 @@ pub fn neither_is_placed(
     :fr => "{letter(place)} (avec {other} en {either(language, partners)})"
   })
 
-  choices = list(pairs, or_word(language))
+  choices = list(pairs, language.or_word)
   match language {
     :en => "Neither is placed yet, but among the empty places {name} can only be in {choices}."
     :es => "Ninguno de los dos nombres está colocado aún, pero entre los lugares vacíos {name} solo puede estar en {choices}."
@@ -84,7 +84,7 @@ pub fn by_way_of(language: Language, via: Word, middles: [Int]) -> Text {
 }
 
 pub fn are_taken(language: Language, places: [Int]) -> Text {
-  letters = list(places.map(place => letter(place)), and_word(language))
+  letters = list(places.map(place => letter(place)), language.and_word)
   match language {
     :en if places.size == 1 => "{letters} is taken."
     :en => "{letters} are taken."
@@ -106,24 +106,11 @@ pub fn only_one_fits(language: Language, place: Int, remark_count: Int) -> Text 
   }
 }
 
-// No place is lettered I or O, so Spanish never needs "e" or "u" for these.
-table and_word(language: Language) -> Str {
-  :en => "and"
-  :es => "y"
-  :fr => "et"
-}
-
-table or_word(language: Language) -> Str {
-  :en => "or"
-  :es => "o"
-  :fr => "ou"
-}
-
 fn either(language: Language, places: [Int]) -> Text {
-  list(places.map(place => letter(place)), or_word(language))
+  list(places.map(place => letter(place)), language.or_word)
 }
 
-// Joins items as in "A, B or C".
+// Joins items as in "A, B or C". No place is lettered I or O, so Spanish never needs "e" or "u".
 fn list(items: [Text], conjunction: Str) -> Text {
   require not items.is_empty()
 
