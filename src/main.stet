@@ -38,16 +38,15 @@ const random_seeds = 1_000_000
 fn run(options: Options) {
   seed = options.seed else u32(Random.below(random_seeds))
   recipe = Recipe { seed, generations: options.generations, level: options.level }
-  puzzle = maker.make(recipe).translated(options.language)
+  (paper, language) = (options.paper, options.language)
+  puzzle = maker.make(recipe).translated(language)
   var used = List<io.Stat>()
-  write(options.out, sheet.draw(options.paper, recipe, puzzle.party, puzzle.remarks), edit used)
+  write(options.out, sheet.draw(paper, language, recipe, puzzle.party, puzzle.remarks), edit used)
   if options.key is some(file) {
-    write(file, key.draw(options.paper, options.language, recipe, puzzle), edit used)
+    write(file, key.draw(paper, language, recipe, puzzle), edit used)
   }
 
-  if options.relations is some(file) {
-    write(file, relations.list(options.language, puzzle), edit used)
-  }
+  if options.relations is some(file) { write(file, relations.list(language, puzzle), edit used) }
 }
 
 type SameFile { name: Text }

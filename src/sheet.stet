@@ -2,68 +2,142 @@
 // from the party and the remarks alone, and never sees the answer.
 import markup
 import ./family { Sex }
+import ./glossary
 import ./heading
+import ./language { Language }
 import ./maker { Recipe }
 import ./page { Block, Paper }
 import ./party { Guest, Party, Remark }
 import ./tree
 import ./words { Tie }
 
-const title = "Fill In the Family Tree"
+table title(language: Language) -> Str {
+  :en => "Fill In the Family Tree"
+  :es => "El árbol genealógico"
+  :fr => "L'arbre généalogique"
+}
 
-pub fn draw(paper: Paper, recipe: Recipe, party: Party, remarks: [Remark]) -> Text {
-  page.document(paper, title, [
-    page.stack([heading.draw(:en, title, recipe), introduction(party)], 6),
-    tree.draw(:en, party, _ => ""),
-    page.stack(Sex.all.map(sex => name_list(party, sex)), 6),
-    bubbles(party, remarks),
-    definitions(remarks, size: if recipe.generations == 3 { 13 } else { 11 }),
+pub fn draw(
+  paper: Paper,
+  language: Language,
+  recipe: Recipe,
+  party: Party,
+  remarks: [Remark],
+) -> Text {
+  page.document(paper, title(language), [
+    page.stack([heading.draw(language, title(language), recipe), introduction(language, party)], 6),
+    tree.draw(language, party, _ => ""),
+    page.stack(Sex.all.map(sex => name_list(language, party, sex)), 6),
+    bubbles(language, party, remarks),
+    definitions(language, remarks, size: if recipe.generations == 3 { 13 } else { 11 }),
   ])
 }
 
-fn introduction(party: Party) -> Block {
-  page.paragraph(
-    "The whole family is at the party, and everything they say is true. Write one name in each "
-      + "place on the tree. Only one way fits.",
-    14,
-    page.width,
-    lead: "Baby {party.guests[party.baby].name} has arrived!",
-  )
+table baby_title(language: Language, sex: Sex) -> Str {
+  :en | _       => "Baby"
+  :es | :female => "La bebé"
+  :es | :male   => "El bebé"
+  :fr | _       => "Bébé"
 }
 
-fn name_list(party: Party, sex: Sex) -> Block {
-  label = if sex == :female { "Women and girls:" } else { "Men and boys:" }
+// Returns a name as it starts a sentence: "Olive", or "Baby Ruth".
+fn called(language: Language, party: Party, guest: Int) -> Text {
+  Guest { name, sex } = party.guests[guest]
+  if guest == party.baby { "{baby_title(language, sex)} {name}" } else { name }
+}
+
+fn introduction(language: Language, party: Party) -> Block {
+  baby = called(language, party, party.baby)
+  (news, task) = match language {
+    :en => (
+      "{baby} has arrived!",
+      "The whole family is at the party, and everything they say is true. Write one name in each "
+        + "place on the tree. Only one way fits.",
+    )
+    :es => (
+      "¡{baby} ya está aquí!",
+      "Toda la familia está en la fiesta, y todo lo que dice es verdad. Escribe un nombre en cada "
+        + "lugar del árbol. Solo hay una solución.",
+    )
+    :fr => (
+      "{baby} est là\u{a0}!",
+      "Toute la famille est à la fête, et tout ce qu'elle dit est vrai. Écris un prénom à chaque "
+        + "place de l'arbre. Il n'y a qu'une solution.",
+    )
+  }
+
+  page.paragraph(task, 14, page.width, lead: news)
+}
+
+table list_label(language: Language, sex: Sex) -> Str {
+  :en | :female => "Women and girls:"
+  :en | :male   => "Men and boys:"
+  :es | :female => "Mujeres y niñas:"
+  :es | :male   => "Hombres y niños:"
+  :fr | :female => "Femmes et filles\u{a0}:"
+  :fr | :male   => "Hommes et garçons\u{a0}:"
+}
+
+fn name_list(language: Language, party: Party, sex: Sex) -> Block {
   names = party.guests.filter(guest => guest.sex == sex).map(guest => guest.name)
-  list = page.paragraph(names.join(", "), 14, page.width - 38, lead: label)
+  list = page.paragraph(names.join(", "), 14, page.width - 38, lead: list_label(language, sex))
   Block { height: list.height, body: "{tree.shape(sex, 15, 9, 28, 16)}{list.at(38, 0)}" }
 }
 
 const face_width = 52
 const bubble_gap = 10
-const bubble_height = 52
+const least_bubble_height = 52
 
-fn bubbles(party: Party, remarks: [Remark]) -> Block {
+table added_clue(language: Language) -> Str {
+  :en => "added clue"
+  :es => "pista añadida"
+  :fr => "indice ajouté"
+}
+
+fn bubbles(language: Language, party: Party, remarks: [Remark]) -> Block {
   per_row = if remarks.size <= 10 { 2 } else { 3 }
   size = if per_row == 2 { 15 } else { 13 }
   width = page.width / per_row
-  var parts = List<Html>()
-  for at, remark in remarks {
-    drawn = bubble(party, remark, at + 1, width, size)
-    parts.push(drawn.at(at % per_row * width, at / per_row * (bubble_height + bubble_gap)))
+  speeches = remarks.map(remark => {
+    sentence = language.remark(called(language, party, remark.subject), remark.phrase.words())
+    page.paragraph("{sentence}.", size, width - face_width - 34)
+  })
+
+  var parts = List<Html>(), top = 0
+  for first in 0..remarks.size by per_row {
+    end = min(first + per_row, remarks.size)
+    height = bubble_height(language, speeches[first..end])
+    for at in first..end {
+      drawn = bubble(language, party, remarks[at], at + 1, speeches[at], width, height)
+      parts.push(drawn.at((at - first) * width, top))
+    }
+
+    top += height + bubble_gap
   }
 
-  rows = remarks.size.ceil_div(per_row)
-  Block { height: rows * (bubble_height + bubble_gap) - bubble_gap, body: "{parts}" }
+  Block { height: top - bubble_gap, body: "{parts}" }
+}
+
+// A row grows for a remark of three lines, whose first could run into the number. In English that
+// line is short, and the rows keep the height that they've always had.
+fn bubble_height(language: Language, row: [Block]) -> Int {
+  tallest = row.map(speech => speech.height).max() else panic("a row has a remark")
+  if language == :en { least_bubble_height } else { max(least_bubble_height, tallest + 14) }
 }
 
 // Draws the speaker, and beside them what they say.
-fn bubble(party: Party, remark: Remark, number: Int, width: Int, size: Int) -> Block {
+fn bubble(
+  language: Language,
+  party: Party,
+  remark: Remark,
+  number: Int,
+  speech: Block,
+  width: Int,
+  height: Int,
+) -> Block {
   (left, right) = (face_width + 4, width - 10)
-  baby = if remark.subject == party.baby { "Baby " } else { "" }
-  sentence = "{baby}{party.guests[remark.subject].name} is my {remark.phrase.text()}."
-  speech = page.paragraph(sentence, size, right - left - 20)
   (fill, tag) = if remark.is_added_clue() {
-    ("#fdeef2", "{number} · added clue")
+    ("#fdeef2", "{number} · {added_clue(language)}")
   } else {
     ("white", "{number}")
   }
@@ -71,14 +145,14 @@ fn bubble(party: Party, remark: Remark, number: Int, width: Int, size: Int) -> B
   tag_width = (page.text_width(tag, 11).ceil().to_int() else panic("it's a few letters")) + 12
   body: Html = """
     <g class='remark'>{face(party.guests[remark.speaker])}
-    <path class='outline' d='M{left + 10} 0 H{right - 10} q10 0 10 10 V{bubble_height - 10} q0 10 -10 10 H{left + 10} q-10 0 -10 -10 V29 l-11 -6 l11 -5 V10 q0 -10 10 -10z'
+    <path class='outline' d='M{left + 10} 0 H{right - 10} q10 0 10 10 V{height - 10} q0 10 -10 10 H{left + 10} q-10 0 -10 -10 V29 l-11 -6 l11 -5 V10 q0 -10 10 -10z'
       fill='{fill}' stroke='{page.ink}' stroke-width='1.2' stroke-linejoin='round'/>
     <rect x='{right - 8 - tag_width}' y='-7' width='{tag_width}' height='15' rx='7.5' fill='{page.accent}'/>
     <text class='number' x='{right - 8 - tag_width / 2}' y='4.5' text-anchor='middle' font-size='11'
       font-weight='bold' fill='white'>{tag}</text>
-    {speech.at(left + 11, (bubble_height - speech.height) / 2)}</g>
+    {speech.at(left + 11, (height - speech.height) / 2)}</g>
     """
-  Block { height: bubble_height, body }
+  Block { height, body }
 }
 
 // Every face is the same age, so that none gives away a generation.
@@ -91,26 +165,53 @@ fn face(guest: Guest) -> Html {
     """
 }
 
-const how_to_read =
-  "Ovals are for women and girls, and boxes for men and boys. Brothers and sisters "
-    + "hang from their parents' double line, with the oldest on the left. “My aunt” means one of my "
-    + "aunts, and I may have others. “My aunt's son” means a son of one of my aunts. Where a "
-    + "definition has two words, the first is for an oval and the second for a box."
+// Returns the guide's lead-in, and its text.
+fn how_to_read(language: Language) -> (Str, Text) {
+  match language {
+    :en => (
+      "What the words mean.",
+      "Ovals are for women and girls, and boxes for men and boys. Brothers and sisters "
+        + "hang from their parents' double line, with the oldest on the left. “My aunt” means one of my "
+        + "aunts, and I may have others. “My aunt's son” means a son of one of my aunts. Where a "
+        + "definition has two words, the first is for an oval and the second for a box.",
+    )
+    :es => (
+      "Qué significan las palabras.",
+      "Los óvalos son para mujeres y niñas, y los rectángulos, para hombres y niños. Hermanas y "
+        + "hermanos cuelgan de la línea doble de su madre y su padre, de mayor a menor, de izquierda a "
+        + "derecha. «Mi tía» es una de mis tías, y puedo tener otras. Así, «el hijo de mi tía» es un "
+        + "hijo de una de mis tías, y puede ser uno de varios. Las palabras en negrita van primero en "
+        + "femenino (óvalo) y luego en masculino (rectángulo).",
+    )
+    :fr => (
+      "Le sens des mots.",
+      "Les ovales sont pour les femmes et les filles, les rectangles pour les hommes et les garçons. "
+        + "Sœurs et frères sont sous la ligne double de leur mère et de leur père, par âge, avec la "
+        + "personne la plus âgée à gauche. «\u{a0}Ma tante\u{a0}» est une de mes tantes, et je peux en "
+        + "avoir d'autres. Ainsi, «\u{a0}le fils de ma tante\u{a0}» est un fils d'une de mes tantes, "
+        + "et il peut y en avoir plusieurs. Les mots en gras sont d'abord au féminin (ovale), puis au "
+        + "masculin (rectangle).",
+    )
+  }
+}
 
-fn definitions(remarks: [Remark], size: Int) -> Block {
-  entries = ties_to_define(remarks).map(tie => {
-    page.paragraph(tie.definition(), size, page.half_width, lead: "{tie.headwords()}:")
+fn definitions(language: Language, remarks: [Remark], size: Int) -> Block {
+  entries = ties_to_define(language, remarks).map(tie => {
+    lead = glossary.headwords(language, tie)
+    page.paragraph(glossary.definition(language, tie), size, page.half_width, lead)
   })
 
   rule = Block { height: 1, body: "<path d='M0 0 H{page.width}' stroke='{page.faint_ink}'/>" }
-  guide = page.paragraph(how_to_read, size, page.width, lead: "What the words mean.")
+  (lead, advice) = how_to_read(language)
+  guide = page.paragraph(advice, size, page.width, lead)
   page.stack([rule, guide, page.two_columns(entries, 3)], 7)
 }
 
 // Returns the words that the remarks use, and those that all the others are defined by.
-fn ties_to_define(remarks: [Remark]) -> List<Tie> {
+fn ties_to_define(language: Language, remarks: [Remark]) -> List<Tie> {
+  used = remarks.flat_map(remark => remark.phrase.words())
   Tie.all.filter(tie => {
     tie is :parent | :child | :sibling | :spouse
-      or remarks.any(remark => remark.phrase.words().any(word => word.tie == tie))
+      or used.any(word => glossary.relies_on(language, word.tie, tie))
   })
 }

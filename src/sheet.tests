@@ -1,14 +1,14 @@
 import ./names
 import ./samples
-import ./words { Phrase }
+import ./words { Phrase, Word }
 
-fn small_sheet() -> Text {
+fn small_sheet(language: Language) -> Text {
   recipe = Recipe { seed: 0, generations: 3, level: :easy }
-  draw(:a4, recipe, samples.small_party(), samples.small_remarks())
+  draw(:a4, language, recipe, samples.small_party(), samples.small_remarks())
 }
 
 test "the sheet has an empty place for each guest, and a bubble for each remark" {
-  svg = small_sheet()
+  svg = small_sheet(:en)
   expect svg.count("class='place'") == 8 and svg.count("class='remark'") == 4
   expect svg.contains("Baby Gus is my nephew.") and svg.contains("Dot is my father&#39;s mother.")
   expect svg.count("added clue") == 1
@@ -16,8 +16,29 @@ test "the sheet has an empty place for each guest, and a bubble for each remark"
 }
 
 test "the sheet defines the words that it uses" {
-  expect ties_to_define(samples.small_remarks())
+  expect ties_to_define(:en, samples.small_remarks())
     == [:parent, :child, :sibling, :spouse, :niece_or_nephew, :younger_sibling]
+}
+
+test "a sheet is in Spanish or French, but for the line with the seed" {
+  (language, sayings) = each(
+    (
+      Language.es,
+      ["El bebé Gus es mi sobrino.", "Dot es la madre de mi padre.", "4 · pista añadida"],
+    ),
+    (Language.fr, ["Bébé Gus est mon neveu.", "Dot est la mère de mon père.", "4 · indice ajouté"]),
+  )
+  svg = small_sheet(language)
+  expect sayings.all(saying => svg.contains(saying))
+  expect svg.contains(">3 generations · easy · seed 0 · {language.name}<")
+  expect not svg.contains("the ")
+}
+
+test "a Spanish or French sheet also defines the words that its definitions use" {
+  phrase = Phrase { word: Word { tie: :cousin, sex: :male } }
+  remark = Remark { speaker: samples.fay, subject: samples.gus, phrase }
+  expect ties_to_define(each(Language.es, Language.fr), [remark])
+    == [:parent, :child, :sibling, :spouse, :aunt_or_uncle, :cousin]
 }
 
 // Returns what's between the first `opening` in the text and the next `closing`.
@@ -31,14 +52,15 @@ fn number_between(text: Str, opening: Str, closing: Str) -> Int {
 }
 
 // test/printer.py measures real sheets, but those seldom have the longest remarks.
-test "any phrase about the longest name stays in its bubble" {
+test "any phrase about the longest name stays in its bubble, clear of the number" {
   set_time_limit(120s)
   var party = samples.small_party()
   party.guests[party.baby].name = (names.of(:female) + names.of(:male)).max_by(
     name => page.text_width(name, 1)
   ) else panic("there are names")
 
-  all_words = Tie.all.flat_map(tie => Sex.all.map(sex => tie.word_for(sex)))
+  language = each(Language.all)
+  all_words = Tie.all.flat_map(tie => Sex.all.map(sex => Word { tie, sex }))
   everyday = all_words.filter(word => word.tie.usage == :everyday)
   phrases = all_words.map(word => Phrase { word })
     + everyday.flat_map(via => everyday.map(word => Phrase { via, word }))
@@ -46,9 +68,10 @@ test "any phrase about the longest name stays in its bubble" {
   remark_count = each(1, 11)  // These take two bubbles to a row, and three.
   for phrase in phrases {
     remark = Remark { speaker: samples.fay, subject: party.baby, phrase }
-    drawn = bubbles(party, List.filled(remark_count, remark)).body.text()
+    drawn = bubbles(language, party, List.filled(remark_count, remark)).body.text()
     outline = between(drawn, "class='outline'", "z'")
     right_edge = number_between(outline, " H", " ") + number_between(outline, " q", " ")
+    bottom_edge = number_between(outline, " V", " ") + 10
     start = between(drawn, "</text>\n<g transform='translate(", ")")
       .words()
       .filter_map(word => word.to_int())
@@ -56,10 +79,15 @@ test "any phrase about the longest name stays in its bubble" {
     size = number_between(speech, "font-size='", "'")
     lines = speech.split_text("<text ").list()[1..]
     expect start[1] >= 0 and not lines.is_empty()
+    tag_left = number_between(between(drawn, "class='outline'", "class='number'"), "<rect x='", "'")
     for line in lines {
       length = page.text_width(between(line, ">", " </text>").replace("&#39;", "'"), size)
       expect F64(start[0]) + length <= F64(right_edge)
-      expect start[1] + number_between(line, "y='", "'") + size / 4 <= bubble_height
+      baseline = start[1] + number_between(line, "y='", "'")
+      expect baseline + size / 4 <= bottom_edge
+
+      // The number's tag reaches 8 pixels down into the bubble.
+      expect baseline - size * 3 / 4 > 8 or F64(start[0]) + length <= F64(tag_left)
     }
   }
 }
