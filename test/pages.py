@@ -11,6 +11,8 @@ import sys
 import xml.etree.ElementTree as ElementTree
 from types import SimpleNamespace
 
+from languages import LANGUAGES
+
 SVG = "{http://www.w3.org/2000/svg}"
 
 
@@ -79,40 +81,40 @@ class Tree:
 
 
 class Sheet:
-    def __init__(self, page):
-        self.tree, self.sex, self.meaning = Tree(page), {}, {}
+    def __init__(self, page, language="en"):
+        self.language = language = LANGUAGES[language]
+        self.tree, self.sex, self.meaning, entries = Tree(page), {}, {}, {}
         for paragraph in map(words_in, of_class(page, "paragraph")):
-            head, _, body = paragraph.partition(": ")
-            if found := re.match(r"Baby (\w+) has arrived", paragraph):
-                self.baby = found[1]
-            elif head in ("Women and girls", "Men and boys"):
-                self.sex.update((name, int(head[0] == "M")) for name in body.split(", "))
-            elif paragraph.startswith("What the words mean. "):
-                self.guide = paragraph.removeprefix("What the words mean. ")
+            head, _, body = paragraph.partition(language.colon)
+            if found := re.fullmatch(language.introduction.format(r"(.+) (\w+)"), paragraph):
+                self.baby_title, self.baby = found.groups()
+            elif head in language.lists:
+                self.sex.update((name, language.lists.index(head)) for name in body.split(", "))
+            elif paragraph.startswith(language.guide_lead):
+                self.guide = paragraph.removeprefix(language.guide_lead)
             elif body and head.islower():
-                self.learn(head.split(", "), body)
+                entries[tuple(head.split(", "))] = body
+
+        self.word_sex = {word: sex for pair in entries for sex, word in enumerate(pair)}
+        for headwords, definition in entries.items():
+            routes = language.routes(definition, entries)
+            for sex, word in enumerate(headwords):
+                self.meaning[word] = (routes, {sex} if len(headwords) == 2 else {0, 1})
 
         self.remarks = {}
         for node in of_class(page, "remark"):
             said = words_in(of_class(node, "paragraph")[0])
-            subject, phrase = re.fullmatch(r"(?:Baby )?(\w+) is my (.+)\.", said).groups()
+            subject, phrase = language.read_remark(said)
             pairs = {(a, b) for a in self.tree.sex for b in self.called(a, phrase) if a != b}
             [number] = numbers(of_class(node, "number")[0].text)
             self.remarks[number] = SimpleNamespace(
+                said=said,
                 speaker=of_class(node, "speaker")[0].text,
                 subject=subject,
                 phrase=phrase,
                 pairs=pairs,
-                is_added_clue="added clue" in of_class(node, "number")[0].text,
+                is_added_clue=language.added_clue in of_class(node, "number")[0].text,
             )
-
-    def learn(self, headwords, definition):
-        if found := re.match(r"a sibling who .* your (left|right)$|a (\w+), ", definition):
-            routes = [[found[1] or found[2]]]
-        else:
-            routes = [way.removeprefix("your ").split("'s ") for way in definition.split(", or ")]
-        for sex, word in enumerate(headwords):
-            self.meaning[word] = (routes, {sex} if len(headwords) == 2 else {0, 1})
 
     def called(self, start, phrase):
         places = {start}
@@ -152,9 +154,10 @@ class Sheet:
         )
 
 
-def make(generations, level, seed, paper=None):
+def make(generations, level, seed, paper=None, language=None):
     options = ["--generations", str(generations), "--level", level, "--seed", str(seed)]
     options += ["--paper", paper] if paper else []
+    options += ["--language", language] if language else []
     outputs = ["-o", "sheet.svg", "-k", "key.svg", "-r", "pairs.txt"]
     subprocess.run([os.environ["PROGRAM"], *options, *outputs], check=True)
     with open("pairs.txt", encoding="utf-8") as pairs:
@@ -163,6 +166,7 @@ def make(generations, level, seed, paper=None):
             level=level,
             seed=seed,
             paper=paper,
+            language=language or "en",
             sheet=ElementTree.parse("sheet.svg").getroot(),
             key=ElementTree.parse("key.svg").getroot(),
             relations=pairs.read(),
@@ -178,13 +182,14 @@ def usual_recipes():
 CROWDED = [(4, "hard", 312), (4, "hard", 100_082)]
 
 
-def check_each(check, recipes, paper=None):
+def check_each(check, recipes, paper=None, language=None):
     """Calls `check` on each recipe's pages, and returns what it returns, by recipe."""
     results = {}
     for recipe in recipes:
         try:
-            results[recipe] = check(make(*recipe, paper))
+            results[recipe] = check(make(*recipe, paper, language))
         except Exception:
-            print("with --generations {} --level {} --seed {}".format(*recipe), f"on {paper or 'a4'}")
+            where = f"on {paper or 'a4'} in {language or 'en'}"
+            print("with --generations {} --level {} --seed {}".format(*recipe), where)
             raise
     return results

@@ -1,25 +1,17 @@
 #!/usr/bin/env python3
-"""Solves printed sheets as a pupil would, and then marks their keys."""
+"""Solves printed sheets as a pupil would, in each language, and then marks their keys."""
 import itertools
 import re
 
-from pages import SVG, Sheet, Tree, check_each, of_class, sex_of, usual_recipes, words_in
+from languages import LANGUAGES
+from pages import CROWDED, SVG, Sheet, Tree, check_each, of_class, sex_of, usual_recipes, words_in
 
-# pages.py reads a sheet by these rules, so a guide that says anything else may mislead a pupil.
-GUIDE = (
-    "Ovals are for women and girls, and boxes for men and boys. "
-    "Brothers and sisters hang from their parents' double line, with the oldest on the left. "
-    "“My aunt” means one of my aunts, and I may have others. "
-    "“My aunt's son” means a son of one of my aunts. "
-    "Where a definition has two words, the first is for an oval and the second for a box."
-)
 WOMEN = {"mother", "daughter", "sister", "wife", "aunt", "niece"}
 MEN = {"father", "son", "brother", "husband", "uncle", "nephew"}
 
 
-def check_guide(sheet, page):
-    """The guide, the definitions, the shapes and plain English all have to agree."""
-    assert sheet.guide == GUIDE, f"the guide says: {sheet.guide}"
+def check_english_words(sheet):
+    """The definitions have to agree with plain English. translator.py checks the other languages'."""
     for word, (routes, sexes) in sheet.meaning.items():
         stem = re.sub(r"great-|grand|-in-law|older |younger |second ", "", word)
         english = {0} if stem in WOMEN else {1} if stem in MEN else {0, 1}
@@ -28,32 +20,45 @@ def check_guide(sheet, page):
             side = "left" if word.startswith("older") else "right"
             assert routes == [[side]], f"the oldest is on the left, but not for {word}"
 
+
+def check_guide(sheet, page):
+    """The guide, the labels and the shapes all have to agree."""
+    language = sheet.language
+    assert sheet.guide == language.guide, f"the guide says: {sheet.guide}"
     for node in of_class(page, "remark"):
         speaker = of_class(node, "speaker")[0].text
         assert sex_of(node.find(f".//{SVG}rect")) == sheet.sex[speaker], f"{speaker}'s face is wrong"
 
     beside_names = {
-        words_in(node).partition(":")[0]: sex_of(node.find(SVG + "rect"))
+        words_in(node).partition(language.colon)[0]: sex_of(node.find(SVG + "rect"))
         for node in page.iter(SVG + "g")
-        if node.find(SVG + "rect") is not None and re.match("Women and|Men and", words_in(node))
+        if node.find(SVG + "rect") is not None and words_in(node).startswith(tuple(language.lists))
     }
-    assert beside_names == {"Women and girls": 0, "Men and boys": 1}, beside_names
+    assert beside_names == dict(zip(language.lists, [0, 1])), beside_names
 
 
-def listed(items, conjunction="or"):
+def check_grammar(sheet):
+    language = sheet.language
+    assert sheet.baby_title == language.baby[sheet.sex[sheet.baby]]
+    for remark in sheet.remarks.values():
+        subject = f"{sheet.baby_title} {sheet.baby}" if remark.subject == sheet.baby else remark.subject
+        assert remark.said == language.remark(subject, remark.phrase, sheet.word_sex) + ".", remark.said
+
+
+def listed(items, conjunction):
     *most, last = sorted(items)
     return f"{', '.join(most)} {conjunction} {last}" if most else last
 
 
 def reason_from(sheet, number, name, placed):
     """Returns the places that one remark leaves for a name, and what the key should say of it."""
-    remark = sheet.remarks[number]
+    remark, language = sheet.remarks[number], sheet.language
     assert name in (remark.speaker, remark.subject), f"remark {number} isn't about {name}"
-    statement = f"{remark.subject} is {remark.speaker}'s {remark.phrase}."
-    if remark.is_added_clue:
-        text = f"Added clue {number} tells two matching branches apart: {statement}"
-    else:
-        text = f"Remark {number} says {statement}"
+    statement = language.statement(remark.subject, remark.speaker, remark.phrase, sheet.word_sex)
+    text = (language.clue_says if remark.is_added_clue else language.remark_says).format(number, statement)
+
+    def either(items):
+        return listed(items, language.or_word)
 
     # Each way has the places of this name, the other name, the speaker and the subject.
     speaks = name == remark.speaker
@@ -66,13 +71,12 @@ def reason_from(sheet, number, name, placed):
 
     if other not in placed:
         choices = [
-            f"{place} (with {other} in {listed(way[1] for way in ways if way[0] == place)})"
+            language.partner.format(place, other, either(way[1] for way in ways if way[0] == place))
             for place in left
         ]
-        text += " Neither is placed yet, but among the empty places"
-        return left, f"{text} {name} can only be in {listed(choices)}."
+        return left, f"{text} {language.neither.format(name, either(choices))}"
 
-    text += f" {other} is in {placed[other]}, so {name} is in {listed(fitting)}"
+    text += " " + language.follows.format(other, placed[other], name, either(fitting))
     if "'s " in remark.phrase:
         first, second = remark.phrase.split("'s ")
         middles = {
@@ -81,9 +85,9 @@ def reason_from(sheet, number, name, placed):
             for middle in sheet.called(speaker, first)
             if subject in sheet.called(middle, second)
         }
-        text += f", by way of the {first} in {listed(middles)}"
+        text += language.by_way_of.format(language.the(first, sheet.word_sex), either(middles))
     if taken := fitting - left:
-        text += f". {listed(taken, 'and')} {'is' if len(taken) == 1 else 'are'} taken"
+        text += ". " + language.taken[len(taken) > 1].format(listed(taken, language.and_word))
     return left, text + "."
 
 
@@ -98,15 +102,18 @@ def explain(sheet, name, placed, cited):
     assert len(left) == 1, f"remarks {cited} leave {name} these places: {left}"
     [place] = left
     if not cited:
-        reasons.append(f"It's the only {['oval', 'box'][sheet.sex[name]]} that's still empty.")
+        reasons.append(sheet.language.only_empty[sheet.sex[name]])
     elif len(cited) > 1:
-        reasons.append(f"Only {place} fits {'both' if len(cited) == 2 else 'them all'}.")
+        reasons.append(sheet.language.only_fits[len(cited) > 2].format(place))
     return place, " ".join(reasons)
 
 
 def mark(made):
-    sheet, key = Sheet(made.sheet), made.key
-    tree = sheet.tree
+    sheet, key = Sheet(made.sheet, made.language), made.key
+    tree, language = sheet.tree, sheet.language
+    if made.language == "en":
+        check_english_words(sheet)
+    check_grammar(sheet)
     check_guide(sheet, made.sheet)
     assert Tree(key).drawing() == tree.drawing(), "the key's tree isn't the sheet's"
     assert not tree.written, "the sheet isn't blank"
@@ -120,15 +127,15 @@ def mark(made):
     assert answers == [Tree(key).written], f"the answers are {answers}"
 
     first, *steps = (words_in(step) for step in of_class(key, "step"))
-    why = "The sheet names the baby, and marks the baby's place."
-    assert first == f"1. {sheet.baby} goes in {tree.cradle}. {why}", first
+    why = language.is_baby[sheet.sex[sheet.baby]]
+    assert first == f"1. {language.goes_in.format(sheet.baby, tree.cradle)} {why}", first
     all_cited = set()
     for count, step in enumerate(steps, 2):
         name = step.split()[1]
-        cited = [int(number) for number in re.findall(r"(?:Remark|Added clue) (\d+)", step)]
+        cited = [int(number) for number in re.findall(language.citation, step)]
         assert name not in placed, f"{name} is placed twice"
         placed[name], why = explain(sheet, name, placed, cited)
-        expected = f"{count}. {name} goes in {placed[name]}. {why}"
+        expected = f"{count}. {language.goes_in.format(name, placed[name])} {why}"
         assert step == expected, f"the key says\n{step}\nand not\n{expected}"
         all_cited.update(cited)
     assert placed == answers[0], "the key's steps don't reach its answer"
@@ -136,6 +143,7 @@ def mark(made):
     return " ".join(steps)
 
 
-marked = " ".join(check_each(mark, usual_recipes()).values())
-for kind in ["fits both", "fits them all", "by way of", "is taken", "are taken", "Neither", "Added"]:
-    assert kind in marked, f"no key said '{kind}', so try more seeds"
+for code, language in LANGUAGES.items():
+    marked = " ".join(check_each(mark, usual_recipes() + CROWDED, language=code).values())
+    for kind in [*language.only_fits, language.by_way_of, *language.taken, language.neither, language.clue_says]:
+        assert re.search(kind.replace("{}", "[^.]+"), marked), f"no key said '{kind}', so try more seeds"
