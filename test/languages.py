@@ -1,7 +1,8 @@
 """What a reader of each language knows before they pick up a page: its grammar and its stock phrases.
 
-None of that includes a kinship word, which they learn from the sheet. In every language a phrase is
-kept in English order, so "el padre de mi primo" is "primo's padre". `sex_of` gives a word's sex.
+A pupil learns the kinship words from the sheet, and only a teacher has the dictionary at the end. In
+every language a phrase is kept in English order, so "el padre de mi primo" is "primo's padre".
+`sex_of` gives a word's sex.
 """
 import re
 
@@ -221,3 +222,31 @@ class French(Romance):
 
 
 LANGUAGES = {language.code: language for language in [English(), Spanish(), French()]}
+
+# A sheet defines only the words that it uses, and the list of relations may use any.
+DICTIONARY = {
+    "mother, father": "parent",
+    "daughter, son": "child",
+    "sister, brother": "sibling",
+    "wife, husband": "spouse",
+    "grandmother, grandfather": "parent parent",
+    "granddaughter, grandson": "child child",
+    "aunt, uncle": "parent sibling, parent sibling spouse",
+    "niece, nephew": "sibling child, spouse sibling child",
+    "cousin": "parent sibling child",
+    "mother-in-law, father-in-law": "spouse parent",
+    "daughter-in-law, son-in-law": "child spouse",
+    "sister-in-law, brother-in-law": "spouse sibling, sibling spouse",
+    "great-grandmother, great-grandfather": "parent parent parent",
+    "great-granddaughter, great-grandson": "child child child",
+    "great-aunt, great-uncle": "parent parent sibling, parent parent sibling spouse",
+    "great-niece, great-nephew": "sibling child child, spouse sibling child child",
+    "second cousin": "parent parent sibling child child",
+    "older sister, older brother": "left",
+    "younger sister, younger brother": "right",
+}
+ENGLISH = {
+    word: ([route.split() for route in routes.split(", ")], {sex} if "," in words else {0, 1})
+    for words, routes in DICTIONARY.items()
+    for sex, word in enumerate(words.split(", "))
+}

@@ -25,12 +25,13 @@ def saved_bytes(_made):
     return b"".join(Path(name).read_bytes() for name in ["sheet.svg", "key.svg", "pairs.txt"])
 
 
-for paper in [None, "a4"]:
-    saved = b"".join(check_each(saved_bytes, A4_RECIPES, paper).values())
+for paper, language in [(None, None), ("a4", None), ("a4", "en")]:
+    saved = b"".join(check_each(saved_bytes, A4_RECIPES, paper, language).values())
     assert hashlib.sha256(saved).hexdigest()[:16] == A4_FINGERPRINT, "what's made for A4 has changed"
 
-recipes = usual_recipes() + CROWDED
-on_a4, on_letter = (check_each(contents, recipes, paper) for paper in ["a4", "letter"])
-for recipe in recipes:
-    for output, content in on_a4[recipe].items():
-        assert content and content == on_letter[recipe][output], f"Letter changes the {output} of {recipe}"
+for language, every in [("en", 1), ("es", 5), ("fr", 5)]:
+    recipes = usual_recipes()[::every] + CROWDED
+    on_a4, on_letter = (check_each(contents, recipes, paper, language) for paper in ["a4", "letter"])
+    for recipe in recipes:
+        for output, content in on_a4[recipe].items():
+            assert content and content == on_letter[recipe][output], f"Letter changes the {output} of {recipe}"

@@ -23,9 +23,11 @@ BOLD = {
     238: "'", 278: "ijlI .,·", 333: "ft:!-()", 389: "r", 500: "z“”", 556: "aceksvxyJ0123456789",
     611: "bdghnopquFLTZ", 667: "EPSVXY", 722: "ABCDHKNRU", 778: "wGOQ", 833: "M", 889: "m", 944: "W",
 }
+REGULAR_FOREIGN = {278: "íî\xa0", 333: "¡", 556: "áàâéèêñóú«»", 500: "ç", 667: "É", 944: "œ"}
+BOLD_FOREIGN = {278: "íî\xa0", 333: "¡", 556: "áàâçéèê«»", 611: "ñóú", 667: "É", 944: "œ"}
 WIDTHS = {
-    weight: {letter: width / 1000 for width, letters in table.items() for letter in letters}
-    for weight, table in [("normal", REGULAR), ("bold", BOLD)]
+    weight: {letter: width / 1000 for table in tables for width, letters in table.items() for letter in letters}
+    for weight, tables in [("normal", [REGULAR, REGULAR_FOREIGN]), ("bold", [BOLD, BOLD_FOREIGN])]
 }
 ASCENT, DESCENT = 0.73, 0.21
 
@@ -54,6 +56,8 @@ PAPERS = {"a4": (("210mm", "297mm"), (794, 1123)), "letter": (("8.5in", "11in"),
 
 # Many printers can't reach the outer 6 mm.
 EDGE = 23
+
+LONGEST_HEADING = (4, "medium", 4_294_967_295)
 
 
 class Box(namedtuple("Box", "left top right bottom")):
@@ -234,4 +238,9 @@ def check_other_fonts_are_noticed(made):
 
 for paper in PAPERS:
     check_each(check, usual_recipes() + CROWDED, paper)
+
+# papers.py shows that both papers get the same blocks, so each language needs all the seeds on just one.
+for (paper, other), language in zip(itertools.permutations(PAPERS), ["es", "fr"]):
+    check_each(check, usual_recipes() + CROWDED + [LONGEST_HEADING], paper, language)
+    check_each(check, CROWDED, other, language)
 check_other_fonts_are_noticed(make(*CROWDED[0], "a4"))

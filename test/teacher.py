@@ -4,6 +4,7 @@ import itertools
 import re
 from types import SimpleNamespace
 
+from languages import ENGLISH
 from pages import Sheet, Tree, check_each, of_class, usual_recipes, words_in
 
 PEOPLE = {
@@ -13,34 +14,6 @@ PEOPLE = {
     (4, "medium"): {14, 15, 16},
     (3, "hard"): {12, 13, 14},
     (4, "hard"): {16, 17, 18},
-}
-
-# A sheet defines only the words that it uses, and the list of relations may use any.
-DICTIONARY = {
-    "mother, father": "parent",
-    "daughter, son": "child",
-    "sister, brother": "sibling",
-    "wife, husband": "spouse",
-    "grandmother, grandfather": "parent parent",
-    "granddaughter, grandson": "child child",
-    "aunt, uncle": "parent sibling, parent sibling spouse",
-    "niece, nephew": "sibling child, spouse sibling child",
-    "cousin": "parent sibling child",
-    "mother-in-law, father-in-law": "spouse parent",
-    "daughter-in-law, son-in-law": "child spouse",
-    "sister-in-law, brother-in-law": "spouse sibling, sibling spouse",
-    "great-grandmother, great-grandfather": "parent parent parent",
-    "great-granddaughter, great-grandson": "child child child",
-    "great-aunt, great-uncle": "parent parent sibling, parent parent sibling spouse",
-    "great-niece, great-nephew": "sibling child child, spouse sibling child child",
-    "second cousin": "parent parent sibling child child",
-    "older sister, older brother": "left",
-    "younger sister, younger brother": "right",
-}
-ENGLISH = {
-    word: ([route.split() for route in routes.split(", ")], {sex} if "," in words else {0, 1})
-    for words, routes in DICTIONARY.items()
-    for sex, word in enumerate(words.split(", "))
 }
 
 
