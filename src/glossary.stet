@@ -1,6 +1,7 @@
 // The definitions that a sheet prints, in each language.
-import ./family { Sex }
+import ./family { Family, Sex }
 import ./language { Language }
+import ./meaning
 import ./words { Tie, Word }
 
 // Spanish and French name both sexes at every step, so a whole route would be too long to follow.
@@ -21,6 +22,24 @@ fn shortcuts(tie: Tie) -> List<List<Tie>> {
     :great_aunt => [[:parent, :aunt_or_uncle]]
     :great_niece => [[:niece_or_nephew, :child]]
     :second_cousin => [[:parent, :cousin, :child]]
+  }
+}
+
+// Whether some walk along these ties, by relatives of either sex, ends at `to`.
+spec fn leads(family: Family, from: Int, way: [Tie], to: Int) -> Bool {
+  last = way.last() else return from == to
+  any middle in 0..family.places.size {
+    leads(family, from, way[..way.size - 1], middle)
+      and meaning.is_relative(family, middle, last, to)
+  }
+}
+
+// So a Spanish or French definition takes in just the relatives that the English word does.
+pub proof fn shortcuts_mean_the_word(family: Family, from: Int, tie: Tie, to: Int) {
+  require family.has(from) and family.has(to) and not shortcuts(tie).is_empty()
+  claim (any way in shortcuts(tie) { leads(family, from, way, to) })
+      == meaning.is_relative(family, from, tie, to) by {
+    cases tie
   }
 }
 

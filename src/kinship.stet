@@ -123,6 +123,8 @@ pub fn Kinship.describes(self, from: Int, phrase: Phrase, to: Int) -> Bool {
 
 // Whether the chain's words lead from `from` to `to`, one relative at a time.
 fn Kinship.joins(self, from: Int, chain: [Word], to: Int) -> Bool {
+  claim result == meaning.is_true_chain(@family, from, chain, to)
+
   first = chain.first() else return from == to
   any middle in 0..@family.size() {
     @is_called(from, first, middle) and @joins(middle, chain[1..], to)
@@ -131,13 +133,68 @@ fn Kinship.joins(self, from: Int, chain: [Word], to: Int) -> Bool {
 
 // Gives each cousin in a true chain a sex that keeps it true. Where either would, it's a woman.
 pub fn Kinship.with_sexes(self, from: Int, chain: [Word], to: Int) -> List<Word> {
+  claim result.size == chain.size
+    and every at, word in chain { meaning.adds_a_sex(word, result[at]) }
+  claim if meaning.is_true_chain(@family, from, chain, to) {
+    meaning.is_true_chain(@family, from, result, to)
+  }
+
   var sexed = copy chain
   for at, word in chain {
+    invariant sexed.size == chain.size and every each in 0..chain.size {
+      if each < at {
+        meaning.adds_a_sex(chain[each], sexed[each])
+      } else {
+        sexed[each] == chain[each]
+      }
+    }
+
+    invariant if meaning.is_true_chain(@family, from, chain, to) {
+      meaning.is_true_chain(@family, from, sexed, to)
+    }
+
     if word.sex is none {
+      spec either = sexed
       sexed[at].sex = :female
-      if not @joins(from, sexed, to) { sexed[at].sex = :male }
+      spec hers = sexed
+      if not @joins(from, sexed, to) {
+        sexed[at].sex = :male
+        proof a_woman_or_a_man(@family, from, either, hers, sexed, at, to)
+      }
     }
   }
 
   sexed
+}
+
+// Whoever makes a chain true is a woman or a man. The three chains differ only in the sex at `at`.
+proof fn a_woman_or_a_man(
+  family: Family,
+  from: Int,
+  either: [Word],
+  hers: [Word],
+  his: [Word],
+  at: Int,
+  to: Int,
+) {
+  require 0 <= at < either.size and hers.size == either.size and his.size == either.size
+  require every each, word in either { each == at or (hers[each] == word and his[each] == word) }
+  require hers[at] == Word { ..either[at], sex: :female }
+    and his[at] == Word { ..either[at], sex: :male }
+  claim if meaning.is_true_chain(family, from, either, to) {
+    meaning.is_true_chain(family, from, hers, to) or meaning.is_true_chain(family, from, his, to)
+  }
+
+  if at == 0 {
+    prove hers[1..] == either[1..] and his[1..] == either[1..]
+  } else {
+    prove every middle in 0..family.places.size {
+      if meaning.is_true_chain(family, middle, either[1..], to) {
+        meaning.is_true_chain(family, middle, hers[1..], to)
+          or meaning.is_true_chain(family, middle, his[1..], to)
+      }
+    } by {
+      a_woman_or_a_man(family, middle, either[1..], hers[1..], his[1..], at - 1, to)
+    }
+  }
 }

@@ -11,6 +11,19 @@ pub spec fn is_true(family: Family, me: Int, phrase: Phrase, them: Int) -> Bool 
   }
 }
 
+// The same for any number of words, as in "wife's cousin's wife".
+pub spec fn is_true_chain(family: Family, me: Int, chain: [Word], them: Int) -> Bool {
+  first = chain.first() else return me == them
+  any middle in 0..family.places.size {
+    is_called(family, me, first, middle) and is_true_chain(family, middle, chain[1..], them)
+  }
+}
+
+// Whether `sexed` is the same word, but for giving a sex to one that had none.
+pub spec fn adds_a_sex(word: Word, sexed: Word) -> Bool {
+  sexed.tie == word.tie and sexed.sex is not none and (word.sex is none or word.sex == sexed.sex)
+}
+
 pub spec fn is_called(family: Family, me: Int, word: Word, them: Int) -> Bool {
   family.has(me)
     and family.has(them)

@@ -2,6 +2,7 @@
 // chose the remarks needn't be trusted.
 import ./board { Board, Solver, Step }
 import ./language { Language }
+import ./meaning
 import ./party { Party, Remark }
 import ./words { Phrase }
 
@@ -48,11 +49,38 @@ pub fn Puzzle.solved(take party: Party, take remarks: List<Remark>, solver: Solv
 // Returns the same puzzle, with remarks that mean what they will in this language. A cousin with a
 // sex says more than one without, so the steps still leave one place each.
 pub fn Puzzle.translated(self, language: Language) -> Puzzle {
+  claim result.party == @party and result.answer == @answer and result.steps == @steps
+  claim result.remarks.size == @remarks.size and every at, remark in @remarks {
+    if language == :en {
+      result.remarks[at] == remark
+    } else {
+      adds_sexes(remark, result.remarks[at])
+    }
+  }
+
   if not language.tells_every_sex() { return self }
   Puzzle { ..self, remarks: @remarks.map(remark => @with_sexes(remark)) }
 }
 
+// Whether `sexed` is the same remark, with a sex for each word that had none.
+spec fn adds_sexes(remark: Remark, sexed: Remark) -> Bool {
+  sexed.speaker == remark.speaker
+    and sexed.subject == remark.subject
+    and meaning.adds_a_sex(remark.phrase.word, sexed.phrase.word)
+    and if remark.phrase.via is some(via) {
+      sexed.phrase.via is some(sexed_via) and meaning.adds_a_sex(via, sexed_via)
+    } else {
+      sexed.phrase.via is none
+    }
+}
+
 fn Puzzle.with_sexes(self, remark: Remark) -> Remark {
+  claim adds_sexes(remark, result)
+  claim if @party.is_true(remark, @answer) { @party.is_true(result, @answer) }
+  claim every other: List<Int> {
+    if @party.is_true(result, other) { @party.is_true(remark, other) }
+  }
+
   (from, to) = (@answer[remark.speaker], @answer[remark.subject])
   chain = @party.kinship.with_sexes(from, remark.phrase.words(), to)
   via = if remark.has_two_steps() { chain[0] } else { none }
