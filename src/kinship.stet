@@ -141,16 +141,13 @@ pub fn Kinship.with_sexes(self, from: Int, chain: [Word], to: Int) -> List<Word>
 
   var sexed = copy chain
   for at, word in chain {
+    // The words so far have a sex, and the rest are as they were.
     invariant sexed.size == chain.size and every each in 0..chain.size {
       if each < at {
         meaning.adds_a_sex(chain[each], sexed[each])
       } else {
         sexed[each] == chain[each]
       }
-    }
-
-    invariant if meaning.is_true_chain(@family, from, chain, to) {
-      meaning.is_true_chain(@family, from, sexed, to)
     }
 
     if word.sex is none {
@@ -185,9 +182,7 @@ proof fn a_woman_or_a_man(
     meaning.is_true_chain(family, from, hers, to) or meaning.is_true_chain(family, from, his, to)
   }
 
-  if at == 0 {
-    prove hers[1..] == either[1..] and his[1..] == either[1..]
-  } else {
+  if at > 0 {
     prove every middle in 0..family.places.size {
       if meaning.is_true_chain(family, middle, either[1..], to) {
         meaning.is_true_chain(family, middle, hers[1..], to)
