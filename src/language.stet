@@ -1,6 +1,6 @@
 // The languages that a puzzle can be put into: their kinship words, and the grammar that joins
 // them.
-import ./words { Tie, Word }
+import ./words { Phrase, Tie, Word }
 
 pub table Language | and_word: Str | or_word: Str {
   en               | "and"         | "or"
@@ -115,24 +115,20 @@ pub fn Language.of(self, owner: Str) -> Text {
 
 // Returns a sentence without its period, such as "Max is Emil's sister-in-law's husband".
 pub fn Language.statement(self, subject: Str, owner: Str, chain: [Word]) -> Text {
-  var relative: Text = owner
-  for word in chain {
-    relative = match self {
-      :en => "{relative}'s {@noun(word)}"
-      :es | :fr => "{@the(word)} {@of(relative)}"
-    }
+  verb = match self {
+    :en => return "{subject} is {owner}'s {words.chain_text(chain)}"
+    :es => "es"
+    :fr => "est"
   }
 
-  match self {
-    :en => "{subject} is {relative}"
-    :es => "{subject} es {relative}"
-    :fr => "{subject} est {relative}"
-  }
+  var relative: Text = owner
+  for word in chain { relative = "{@the(word)} {@of(relative)}" }
+  "{subject} {verb} {relative}"
 }
 
-// The same in the owner's own words, such as "Max is my sister-in-law's husband".
-pub fn Language.remark(self, subject: Str, chain: [Word]) -> Text {
-  require not chain.is_empty()
-
+// The same in the owner's own words, such as "Max is my cousin's husband".
+pub fn Language.remark(self, subject: Str, phrase: Phrase) -> Text {
+  if self == :en { return "{subject} is my {phrase.text()}" }
+  chain = phrase.words()
   @statement(subject, @my(chain[0]), chain[1..])
 }

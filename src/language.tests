@@ -6,15 +6,15 @@ fn her(tie: Tie) -> Word { Word { tie, sex: :female } }
 fn his(tie: Tie) -> Word { Word { tie, sex: :male } }
 
 test "a remark is worded as each language has it" {
-  said = Language.all.map(language => language.remark("Olive", [her(:sibling)]))
+  said = Language.all.map(language => language.remark("Olive", Phrase { word: her(:sibling) }))
   expect said == ["Olive is my sister", "Olive es mi hermana", "Olive est ma sœur"]
 
-  expect Language.all.map(language => language.remark("Arthur", [his(:child), his(:grandparent)]))
-    == [
-      "Arthur is my son's grandfather",
-      "Arthur es el abuelo de mi hijo",
-      "Arthur est le grand-père de mon fils",
-    ]
+  two_steps = Phrase { via: his(:child), word: his(:grandparent) }
+  expect Language.all.map(language => language.remark("Arthur", two_steps)) == [
+    "Arthur is my son's grandfather",
+    "Arthur es el abuelo de mi hijo",
+    "Arthur est le grand-père de mon fils",
+  ]
 }
 
 test "a statement runs from the last word back to the owner, with del and du" {
@@ -27,7 +27,8 @@ test "a statement runs from the last word back to the owner, with del and du" {
 }
 
 test "French has l', d' and mon before a vowel" {
-  expect Language.fr.remark("Ada", [her(:great_grandparent)]) == "Ada est mon arrière-grand-mère"
+  expect Language.fr.remark("Ada", Phrase { word: her(:great_grandparent) })
+    == "Ada est mon arrière-grand-mère"
   expect Language.fr.statement("Ada", "Isaac", [his(:aunt_or_uncle), her(:great_grandchild)])
     == "Ada est l'arrière-petite-fille de l'oncle d'Isaac"
 }

@@ -19,7 +19,7 @@ test "a cousin's father is the father of a male cousin if only he makes it true"
   english = maker.make(Recipe { seed: 135, generations: 3, level: :hard })
   expect english.remarks[2].phrase.text() == "cousin's father"
   expect english.translated(:en).remarks == english.remarks
-  expect Language.es.remark("Isaac", english.translated(:es).remarks[2].phrase.words())
+  expect Language.es.remark("Isaac", english.translated(:es).remarks[2].phrase)
     == "Isaac es el padre de mi primo"
 }
 

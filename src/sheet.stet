@@ -99,7 +99,7 @@ fn bubbles(language: Language, party: Party, remarks: [Remark]) -> Block {
   size = if per_row == 2 { 15 } else { 13 }
   width = page.width / per_row
   speeches = remarks.map(remark => {
-    sentence = language.remark(called(language, party, remark.subject), remark.phrase.words())
+    sentence = language.remark(called(language, party, remark.subject), remark.phrase)
     page.paragraph("{sentence}.", size, width - face_width - 34)
   })
 
