@@ -1,7 +1,10 @@
 # Notes
 
 ## Open questions
-None.
+- What should happen when my names would give two people the same one? That's so if I give a name
+  twice, or give one that somebody else in the puzzle keeps. The ticket doesn't refuse it, but a remark
+  about "Ana" could then mean either person, which breaks rules 1, 2 and 5. So for now it's refused.
+  Would you rather that the other person got a new name?
 
 ## Rules that must always hold
 1. Every remark is true, by the definitions printed on my sheet.
@@ -20,6 +23,10 @@ None.
 10. A pupil who reads only the Spanish or French sheet, by its own definitions, finds every remark
     true and just one placement.
 11. Every sentence of a key is true by the words of its own language.
+12. My names change nothing but names. The tree, the remarks, their numbers and the key's steps are
+    those that the seed gives without them.
+13. Every name is printed whole, stays inside its place or bubble if it has one, and runs into nothing
+    else.
 
 ## Other rules
 - A tree descends from one couple. Those who marry in have no parents or siblings in it.
@@ -48,10 +55,18 @@ None.
   even one that it could do without. It lists just the places that the translated remark allows.
 - A Spanish or French definition names both sexes at every step, and never lets a man's word stand
   for both. To stay short it may use another kinship word, which the sheet then defines too.
-- Before a, e, i, o or u, French has `l'`, `d'` and `mon`. Before H or Y it keeps `de`. Apostrophes
-  are straight. A no-break space comes before `:` and `!`, and inside « ».
+- Before a, e, i, o or u, with or without an accent, and before æ or œ, French has `l'`, `d'` and `mon`.
+  Before H, Y or Ÿ it keeps `de`. Apostrophes are straight. A no-break space comes before `:` and `!`,
+  and inside « ».
 - The Spanish and French pages call the pupil `tú` and `tu`.
-- Messages stay in English, and so does the line with the seed, which ends in ` · es` or ` · fr`.
+- Messages stay in English, and so does the line with the seed. That adds ` · es` or ` · fr`, and then
+  ` · own names` if I gave any.
+- The letters that Spanish and French add to a name are á à â æ ç é è ê ë í î ï ñ ó ô œ ú ù û ü ÿ. A
+  letter with a separately typed accent counts as one, and is written as one. Tabs and no-break spaces
+  around a name are ignored too.
+- Two names are the same only if they're printed alike, so Ana and ANA, or Ines and Inès, may both be
+  in a puzzle. I may repeat a name that goes unused, or give one that my names replace.
+- A name is set smaller only under a face or in a place on the key, and only if it's too long there.
 - Places are lettered in reading order, without I and O.
 - A page is upright, and its SVG gives the paper's size: 210 by 297 mm for A4, or 8.5 by 11 inches for
   Letter. Nothing comes within 6 mm of the edge.
