@@ -1,5 +1,6 @@
 // The languages that a puzzle can be put into: their kinship words, and the grammar that joins
 // them.
+import unicode
 import ./words { Phrase, Tie, Word }
 
 pub table Language | and_word: Str | or_word: Str {
@@ -67,8 +68,10 @@ pub fn Language.noun(self, word: Word) -> Str {
   if sex == :female { female } else { male }
 }
 
-// French drops a vowel before one of these. No word or name here starts with an accent.
-fn starts_with_vowel(text: Str) -> Bool { "aeiou".has(text[0].lower_ascii()) }
+// French drops a vowel before one of these, but not before H or Y.
+fn starts_with_vowel(text: Str) -> Bool {
+  "aáàâæeéèêëiíîïoóôœuúùûü".char_list().has(unicode.lower_char(text.char_list()[0]))
+}
 
 pub fn Language.the(self, word: Word) -> Text {
   noun = @noun(word)

@@ -42,6 +42,17 @@ test "French keeps de before H and Y, and a name is never taken for an article" 
   }
 }
 
+test "French has d' before an accented vowel, in either case" {
+  name = each("Émile", "émile", "Ángel", "Íñigo", "Óscar", "Úrsula", "Ève", "Œdipe", "Ælis", "el")
+  expect Language.fr.statement("Luc", name, [his(:child)]) == "Luc est le fils d'{name}"
+  expect Language.es.of(name) == "de {name}"
+}
+
+test "French keeps de before any other letter, and before a name that's spelled like an article" {
+  name = each("Hélène", "Yvonne", "Ÿves", "Çelik", "Ñuño", "le")
+  expect each(Language.es, Language.fr).of(name) == "de {name}"
+}
+
 test "the words are the ticket's" {
   rows = Tie.all.map(tie => {
     pairs = [Language.es, Language.fr].map(language => {
