@@ -1,6 +1,8 @@
-// First names that are short enough for a place on the tree, and hard to mistake for one another.
+// First names: the program's, and those that a teacher gives.
+import unicode
 import ./family { Sex }
 
+// These are short enough for a place on the tree, and hard to mistake for one another.
 const female: List<Text> = [
   "Ada", "Amara", "Bella", "Carmen", "Chloe", "Daisy", "Elena", "Esme", "Fatima", "Freya", "Grace",
   "Hana", "Ingrid", "Ivy", "Jade", "Keiko", "Layla", "Lucy", "Mabel", "Mei", "Nadia", "Nora",
@@ -18,3 +20,36 @@ pub fn of(sex: Sex) -> [Text] {
 }
 
 expect Set.of(female + male).size == female.size + male.size
+
+// A teacher's names, in the order that they were typed.
+pub data OwnNames { girls: List<Text> = [], boys: List<Text> = [] }
+
+pub fn OwnNames.of(self, sex: Sex) -> [Text] {
+  if sex == :female { @girls } else { @boys }
+}
+
+// `sex` says which of the teacher's lists it's in.
+pub data NotAName { sex: Sex, name: Text }
+
+// Reads names that are separated by commas.
+pub fn parse(sex: Sex, typed: Str) -> List<Text> {
+  var found = List<Text>()
+  for part in typed.split(',') {
+    // Some keyboards send an accent after its letter. The two are still one letter.
+    name = unicode.nfc(unicode.trim(part))
+    if not is_name(name) { fail NotAName { sex, name } }
+    found.push(name)
+  }
+
+  found
+}
+
+// The letters that Spanish and French add.
+const added_letters = "áàâæçéèêëíîïñóôœúùûüÿÁÀÂÆÇÉÈÊËÍÎÏÑÓÔŒÚÙÛÜŸ"
+
+fn is_name(text: Str) -> Bool {
+  letters = text.char_list()
+  2 <= letters.size <= 10 and letters.all(letter => {
+    letter is 'a'..='z' | 'A'..='Z' or added_letters.char_list().has(letter)
+  })
+}
