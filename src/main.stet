@@ -1,10 +1,12 @@
 // The command: reads the options, makes a puzzle, and prints or saves it.
 import cli
 import io
+import ./family { Sex }
 import ./grow { Generations }
 import ./key
 import ./language { Language }
 import ./maker { Level, Recipe }
+import ./names { NotAName, OwnNames }
 import ./page { Paper }
 import ./relations
 import ./sheet
@@ -16,6 +18,8 @@ data Options {
   seed: u32?,                    // make the puzzle with this number, and not a random one
   paper: Paper = :a4,            // what the sheet and the key will be printed on
   language: Language = :en,      // English, Spanish or French, for the pages and the relations
+  girls: cli.AnyText?,           // your own names for the women and girls, as in Ana,Marta
+  boys: cli.AnyText?,            // your own names for the men and boys, as in Juan,Luc
   out: cli.File?,                // save the sheet here, and don't print it
   key: cli.File?,                // also save the answer key, as SVG
   relations: cli.File?,          // also save how each pair is related, as text
@@ -27,6 +31,8 @@ Options is cli.Cli {
   seed as "-s --seed",
   paper as "-p --paper",
   language as "--language",
+  girls as "--girls NAMES",
+  boys as "--boys NAMES",
   out as "-o --out",
   key as "-k --key",
   relations as "-r --relations"
@@ -35,11 +41,21 @@ Options is cli.Cli {
 // A random seed is short enough to copy from a printed sheet.
 const random_seeds = 1_000_000
 
+table option_for(sex: Sex) -> LogLine {
+  :female => "--girls"
+  :male   => "--boys"
+}
+
+fn names_in(option: cli.AnyText?, sex: Sex) -> List<Text> {
+  if option is some(typed) { names.parse(sex, typed.text()) } else { [] }
+}
+
 fn run(options: Options) {
+  own = OwnNames { girls: names_in(options.girls, :female), boys: names_in(options.boys, :male) }
   seed = options.seed else u32(Random.below(random_seeds))
   recipe = Recipe { seed, generations: options.generations, level: options.level }
   (paper, language) = (options.paper, options.language)
-  puzzle = maker.make(recipe).translated(language)
+  puzzle = maker.make(recipe).renamed(own).translated(language)
   var used = List<io.Stat>()
   write(options.out, sheet.draw(paper, language, recipe, puzzle.party, puzzle.remarks), edit used)
   if options.key is some(file) {
@@ -75,6 +91,10 @@ fn main() -> u8 {
   options = cli.read<Options>("family-tree") catch e { return cli.report(e) }
   run(options) catch failure {
     return match failure {
+      NotAName(bad) => io.report(
+        2,
+        "family-tree: {option_for(bad.sex)}: {bad.name} isn't a name of 2 to 10 English, Spanish or French letters",
+      )
       SameFile(same) => io.report(2, "family-tree: {same.name} is named for two outputs")
       io.Error(e) => io.report(1, "family-tree: {e}")
     }

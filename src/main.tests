@@ -285,3 +285,52 @@ test "any other language is refused, and nothing is written" with scenarios {
     for name in ["sheet.svg", "key.svg", "pairs.txt"] { expect read_file("{name}") is none }
   })
 }
+
+test "a teacher's names stand in the relations where the old ones stood" with scenarios {
+  set_time_limit(120s)
+  with_tool(() => {
+    (wanted, options) = each(
+      ("own-en-3-easy-7.txt", "-l easy -s 7 --girls Ana,Marta --boys Juan"),
+      (
+        "own-es-3-easy-7.txt",
+        "-l easy -s 7 --language es --boys 'Raúl, Juan, Íñigo, Al, Pedro, Iker, Mateo'",
+      ),
+      (
+        "own-fr-3-medium-7.txt",
+        "-s 7 --language fr --girls Hélène,Inès,Yvonne,Éloïse,Manon,Anaïs --boys Luc,Émile,Henri",
+      ),
+      (
+        "own-en-4-hard-312.txt",
+        "-g 4 -l hard -s 312 --paper letter "
+          + "--girls Wilhelmina,Margarita,Guadalupe,Alexandra,Jo,Madeleine,Emmanuelle "
+          + "--boys Maximilian,Mohammed,Guillermo,Alessandro,Christophe,Muhammad,Abdoulaye,"
+          + "Sebastián,Al,Montgomery",
+      ),
+    )
+    (_, listed) = owners_relations.first_where(((name, _)) => name == wanted) else panic("no list")
+    expect run_command("{options} --out sheet.svg --key key.svg --relations /dev/stdout")
+      == CommandResult { stdout: listed.utf8_lossy() }
+  })
+}
+
+test "a wrong name is refused, even if it's unused, and nothing is written" with scenarios {
+  with_tool(() => {
+    (options, named) = each(
+      ("--boys Juan,Christopher", "--boys: Christopher"),
+      ("--girls Ana,,Marta", "--girls: \"\""),
+      ("--girls ''", "--girls: \"\""),
+      ("--level easy --boys Raúl,Juan,Iker,Al,Pedro,Mateo,R2D2", "--boys: R2D2"),
+      ("--girls Ana --boys Björn", "--boys: \"Björn\""),
+      ("--girls 'Ana María' --boys Juan", "--girls: \"Ana María\""),
+      ("--girls -Ana", "--girls: -Ana"),
+    )
+    sheet_option = each("", "--out sheet.svg")
+    expect run_command("--seed 7 {options} {sheet_option} -k key.svg -r pairs.txt")
+      == CommandResult {
+        exit_code: 2,
+        stderr: "family-tree: {named} isn't a name of 2 to 10 English, Spanish or French letters\n",
+      }
+
+    for name in ["sheet.svg", "key.svg", "pairs.txt"] { expect read_file("{name}") is none }
+  })
+}

@@ -24,6 +24,8 @@ expect Set.of(female + male).size == female.size + male.size
 // A teacher's names, in the order that they were typed.
 pub data OwnNames { girls: List<Text> = [], boys: List<Text> = [] }
 
+pub fn OwnNames.is_empty(self) -> Bool { @girls.is_empty() and @boys.is_empty() }
+
 pub fn OwnNames.of(self, sex: Sex) -> [Text] {
   if sex == :female { @girls } else { @boys }
 }

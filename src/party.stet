@@ -2,18 +2,36 @@
 import ./family { Sex }
 import ./kinship { Kinship }
 import ./meaning
+import ./names { OwnNames }
 import ./words { Phrase }
 
 // A guest is known by their index, which says nothing about their place.
 pub data Guest { name: Text, sex: Sex }
 
 // `baby` is a guest, and `cradle` is the place that's marked for them.
-pub data Party { kinship: Kinship, guests: List<Guest>, baby: Int, cradle: Int }
+pub data Party {
+  kinship: Kinship,
+  guests: List<Guest>,
+  baby: Int,
+  cradle: Int,
+  has_own_names: Bool = false,  // whether a teacher gave any of the names
+}
 
 // The speaker says "SUBJECT is my PHRASE".
 pub data Remark { speaker: Int, subject: Int, phrase: Phrase }
 
 pub fn Party.size(self) -> Size { @guests.size }
+
+// Gives the teacher's names to the first guests of each sex. Nobody moves.
+pub fn Party.renamed(self, own: OwnNames) -> Party {
+  guests = List.filled_by(@guests.size, at => {
+    Guest { name, sex } = @guests[at]
+    earlier = @guests[..at].count(guest => guest.sex == sex)
+    Guest { name: own.of(sex).get(earlier) else name, sex }
+  })
+
+  Party { ..self, guests, has_own_names: not own.is_empty() }
+}
 
 pub fn Remark.people(self) -> [Int; 2] { [@speaker, @subject] }
 

@@ -3,6 +3,7 @@
 import ./board { Board, Solver, Step }
 import ./language { Language }
 import ./meaning
+import ./names { OwnNames }
 import ./party { Party, Remark }
 import ./words { Phrase }
 
@@ -44,6 +45,11 @@ pub fn Puzzle.solved(take party: Party, take remarks: List<Remark>, solver: Solv
   answer = try board.answer()
   if not party.fits(remarks, answer) { return none }
   Puzzle { party, remarks, steps, answer }
+}
+
+// Returns the same puzzle, with a teacher's names in it.
+pub fn Puzzle.renamed(self, own: OwnNames) -> Puzzle {
+  Puzzle { ..self, party: @party.renamed(own) }
 }
 
 // Returns the same puzzle, with remarks that mean what they will in this language. A cousin with a

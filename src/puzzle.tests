@@ -35,3 +35,18 @@ test "a translation has the same remarks, all true, with a sex for every word" (
     expect puzzle.remarks.all(remark => remark.phrase.words().all(word => word.sex is not none))
   }
 }
+
+fn small_puzzle() -> Puzzle {
+  Puzzle.solved(small_party(), small_remarks(), :expert) else panic("stuck")
+}
+
+fn names_after(own: OwnNames) -> Text {
+  small_puzzle().renamed(own).party.guests.map(guest => guest.name).join(" ")
+}
+
+test "a teacher's names replace the first of each sex, and aren't sorted" {
+  expect names_after(OwnNames {}) == "Ann Bea Cal Dot Eve Fay Gus Hal"
+  expect names_after(OwnNames { girls: ["Zoe", "Jo", "Mia"] }) == "Zoe Jo Cal Mia Eve Fay Gus Hal"
+  expect names_after(OwnNames { girls: ["Zoe"], boys: ["Tom", "Al", "Ed", "Unused"] })
+    == "Zoe Bea Tom Dot Eve Fay Al Ed"
+}

@@ -10,6 +10,8 @@ grep -q 'has arrived' sheet.svg
 "$PROGRAM" --help | grep -q usage
 "$PROGRAM" --help | grep -q -- '-p, --paper.*a4, letter'
 "$PROGRAM" --help | grep -q -- '--language.*en, es, fr'
+"$PROGRAM" --help | grep -q -- '--girls NAMES'
+"$PROGRAM" --help | grep -q -- '--boys NAMES'
 
 code=0
 "$PROGRAM" --generations 5 2> err || code=$?
