@@ -8,6 +8,7 @@ import ./language { Language }
 import ./maker { Level, Recipe }
 import ./names { NotAName, OwnNames }
 import ./page { Paper }
+import ./puzzle { SharedName }
 import ./relations
 import ./sheet
 
@@ -94,6 +95,10 @@ fn main() -> u8 {
       NotAName(bad) => io.report(
         2,
         "family-tree: {option_for(bad.sex)}: {bad.name} isn't a name of 2 to 10 English, Spanish or French letters",
+      )
+      SharedName(shared) => io.report(
+        2,
+        "family-tree: {option_for(shared.guest.sex)}: two people in this puzzle would be called {shared.guest.name}",
       )
       SameFile(same) => io.report(2, "family-tree: {same.name} is named for two outputs")
       io.Error(e) => io.report(1, "family-tree: {e}")

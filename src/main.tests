@@ -334,3 +334,25 @@ test "a wrong name is refused, even if it's unused, and nothing is written" with
     for name in ["sheet.svg", "key.svg", "pairs.txt"] { expect read_file("{name}") is none }
   })
 }
+
+// This puzzle has Esme, Grace, Nora, Olive and Ruth, and Arthur, Diego, Emil, Luis and Max.
+test "names that would give two people the same one are refused" with scenarios {
+  with_tool(() => {
+    (options, option, name) = each(
+      ("--girls Ana,Ana", "--girls", "Ana"),
+      ("--girls Alex --boys Alex", "--boys", "Alex"),
+      ("--girls Nora", "--girls", "Nora"),
+      ("--boys Nora", "--boys", "Nora"),
+      ("--girls Ana,Max", "--girls", "Max"),
+      ("--girls Ana,Bea,Eva,Jo,Mia,Al --boys Al,Al", "--boys", "Al"),
+      ("--girls Zoé,Zoe\u{301}", "--girls", "\"Zoé\""),
+    )
+    expect run_command("-l easy -s 7 {options} -o sheet.svg -k key.svg -r pairs.txt")
+      == CommandResult {
+        exit_code: 2,
+        stderr: "family-tree: {option}: two people in this puzzle would be called {name}\n",
+      }
+
+    for file in ["sheet.svg", "key.svg", "pairs.txt"] { expect read_file("{file}") is none }
+  })
+}

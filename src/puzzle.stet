@@ -4,7 +4,7 @@ import ./board { Board, Solver, Step }
 import ./language { Language }
 import ./meaning
 import ./names { OwnNames }
-import ./party { Party, Remark }
+import ./party { Guest, Party, Remark }
 import ./words { Phrase }
 
 pub type Puzzle {
@@ -47,9 +47,19 @@ pub fn Puzzle.solved(take party: Party, take remarks: List<Remark>, solver: Solv
   Puzzle { party, remarks, steps, answer }
 }
 
-// Returns the same puzzle, with a teacher's names in it.
+// `guest` has one of the teacher's names, and so would someone else.
+pub data SharedName { guest: Guest }
+
+// Returns the same puzzle, with a teacher's names in it. It fails if two guests would have the same
+// name, since a pupil couldn't tell which of them a remark means.
 pub fn Puzzle.renamed(self, own: OwnNames) -> Puzzle {
-  Puzzle { ..self, party: @party.renamed(own) }
+  renamed = @party.renamed(own)
+  for guest in renamed.guests {
+    is_shared = renamed.guests.count(other => other.name == guest.name) > 1
+    if is_shared and own.of(guest.sex).has(guest.name) { fail SharedName { guest } }
+  }
+
+  Puzzle { ..self, party: renamed }
 }
 
 // Returns the same puzzle, with remarks that mean what they will in this language. A cousin with a

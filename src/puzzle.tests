@@ -50,3 +50,11 @@ test "a teacher's names replace the first of each sex, and aren't sorted" {
   expect names_after(OwnNames { girls: ["Zoe"], boys: ["Tom", "Al", "Ed", "Unused"] })
     == "Zoe Bea Tom Dot Eve Fay Al Ed"
 }
+
+test "a name may be repeated or already in the puzzle, if only one person ends up with it" {
+  expect names_after(OwnNames { girls: ["Ann"] }) == "Ann Bea Cal Dot Eve Fay Gus Hal"
+  expect names_after(OwnNames { girls: ["Cal", "Ann"], boys: ["Bea"] })
+    == "Cal Ann Bea Dot Eve Fay Gus Hal"
+  expect names_after(OwnNames { boys: ["Al", "AL", "Ál", "Al", "Fay"] })
+    == "Ann Bea Al Dot Eve Fay AL Ál"
+}
