@@ -8,9 +8,11 @@ const flag_colors: List<Text> = ["#e8839b", "#f6c85f", "#7cc7b8", "#8fb3e8"]
 const flags_per_string = 8
 const flag_spacing = 30
 
-pub fn draw(language: Language, title: Str, recipe: Recipe) -> Block {
+pub fn draw(language: Language, title: Str, recipe: Recipe, has_own_names: Bool) -> Block {
   // These stay in English, since they're what has to be typed.
-  options = if language == :en { recipe.text() } else { "{recipe.text()} · {language.name}" }
+  var options = recipe.text()
+  if language != :en { options.add(" · {language.name}") }
+  if has_own_names { options.add(" · own names") }
   body: Html = """
     {bunting()}
     <text y='60' font-size='28' font-weight='bold' font-family='Georgia, "Liberation Serif", serif'>{title}</text>

@@ -22,7 +22,7 @@ pub fn draw(paper: Paper, language: Language, recipe: Recipe, puzzle: Puzzle) ->
   for at, explanation in explain.all(language, puzzle) { steps.push(step(at + 1, explanation)) }
 
   page.document(paper, title(language), [
-    heading.draw(language, title(language), recipe),
+    heading.draw(language, title(language), recipe, puzzle.party.has_own_names),
     tree.draw(language, puzzle.party, place => name_in(puzzle, place)),
     page.two_columns(steps, 9),
   ])

@@ -356,3 +356,15 @@ test "names that would give two people the same one are refused" with scenarios 
     for file in ["sheet.svg", "key.svg", "pairs.txt"] { expect read_file("{file}") is none }
   })
 }
+
+test "with either option, the line with the seed ends in own names on both pages" with scenarios {
+  with_tool(() => {
+    option = each("--girls Ana", "--boys Juan", "--girls Esme")  // Esme is first already.
+    (language, ending) = each(("en", "own names"), ("fr", "fr · own names"))
+    expect run_command("-l easy -s 7 --language {language} {option} -o sheet.svg -k key.svg")
+      == CommandResult {}
+    for name in ["sheet.svg", "key.svg"] {
+      expect read_file("{name}")?.contains(">3 generations · easy · seed 7 · {ending}<") == true
+    }
+  })
+}

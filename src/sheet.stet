@@ -24,8 +24,9 @@ pub fn draw(
   party: Party,
   remarks: [Remark],
 ) -> Text {
+  top = heading.draw(language, title(language), recipe, party.has_own_names)
   page.document(paper, title(language), [
-    page.stack([heading.draw(language, title(language), recipe), introduction(language, party)], 6),
+    page.stack([top, introduction(language, party)], 6),
     tree.draw(language, party, _ => ""),
     page.stack(Sex.all.map(sex => name_list(language, party, sex)), 6),
     bubbles(language, party, remarks),
