@@ -23,16 +23,17 @@ pub fn draw(paper: Paper, language: Language, recipe: Recipe, puzzle: Puzzle) ->
 
   page.document(paper, title(language), [
     heading.draw(language, title(language), recipe, puzzle.party.has_own_names),
-    tree.draw(language, puzzle.party, place => name_in(puzzle, place)),
+    tree.draw(language, puzzle.party, (place, room) => name_in(puzzle, place, room)),
     page.two_columns(steps, 9),
   ])
 }
 
-fn name_in(puzzle: Puzzle, place: Int) -> Html {
+fn name_in(puzzle: Puzzle, place: Int, room: Int) -> Html {
   guest = puzzle.answer.find(place) else panic("an answer fills every place")
+  name = puzzle.party.guests[guest].name
   """
-    <text class='name' y='5' text-anchor='middle' font-size='14' font-weight='bold'
-      fill='{page.accent}'>{puzzle.party.guests[guest].name}</text>
+    <text class='name' y='5' text-anchor='middle' font-size='{page.size_to_fit(name, 14, room)}' font-weight='bold'
+      fill='{page.accent}'>{name}</text>
     """
 }
 

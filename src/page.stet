@@ -1,5 +1,6 @@
 // Sets text, and stacks blocks of drawing on a page. Lengths are in CSS pixels.
 import markup
+import unicode
 
 // A paper's size in pixels, and as it's printed.
 pub table Paper | width: Int | height: Int | printed_width: Str | printed_height: Str {
@@ -125,5 +126,30 @@ fn hundredths_of_an_em(letter: Char) -> Int {
     'W' | 'œ' => 95
     'w' | 'A'..='Z' => 76
     else => 56
+  }
+}
+
+// Returns the font size for a name in bold: `size`, or less if that would be wider than `room`.
+pub fn size_to_fit(name: Str, size: Int, room: Int) -> F64 {
+  length = name.char_list().sum(letter => bold_hundredths_of_an_em(letter))
+  tenths = min(size * 10, room * 1000 / length)
+  F64(tenths) / 10.0
+}
+
+// Helvetica Bold's widths for the letters of a name, rounded up.
+fn bold_hundredths_of_an_em(letter: Char) -> Int {
+  match unicode.nfd("{letter}").char_list()[0] {  // An accent adds nothing to the width.
+    'i' | 'j' | 'l' | 'I' => 28
+    'f' | 't' => 34
+    'r' => 39
+    'a' | 'c' | 'e' | 'k' | 's' | 'v' | 'x' | 'y' | 'z' | 'J' => 56
+    'E' | 'P' | 'S' | 'V' | 'X' | 'Y' => 67
+    'w' | 'G' | 'O' | 'Q' => 78
+    'M' => 84
+    'm' | 'æ' => 89
+    'W' | 'œ' => 95
+    'a'..='z' | 'F' | 'L' | 'T' | 'Z' => 62
+    'A'..='Z' => 73
+    else => 100
   }
 }

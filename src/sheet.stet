@@ -27,7 +27,7 @@ pub fn draw(
   top = heading.draw(language, title(language), recipe, party.has_own_names)
   page.document(paper, title(language), [
     page.stack([top, introduction(language, party)], 6),
-    tree.draw(language, party, _ => ""),
+    tree.draw(language, party, (_, _) => ""),
     page.stack(Sex.all.map(sex => name_list(language, party, sex)), 6),
     bubbles(language, party, remarks),
     definitions(language, remarks, size: if recipe.generations == 3 { 13 } else { 11 }),
@@ -86,6 +86,7 @@ fn name_list(language: Language, party: Party, sex: Sex) -> Block {
 }
 
 const face_width = 52
+const speaker_room = 58  // A name may be a little wider than its face, and still clear the bubbles.
 const bubble_gap = 10
 const least_bubble_height = 52
 
@@ -158,11 +159,12 @@ fn bubble(
 
 // Every face is the same age, so that none gives away a generation.
 fn face(guest: Guest) -> Html {
+  size = page.size_to_fit(guest.name, 12, speaker_room)
   """
     <g transform='translate(24 18)'>{tree.shape(guest.sex, 0, 0, 32, 30)}
     <circle cx='-6' cy='-3' r='1.8'/><circle cx='6' cy='-3' r='1.8'/>
     <path d='M-6 4 q6 7 12 0' fill='none' stroke='{page.ink}' stroke-width='1.4' stroke-linecap='round'/>
-    <text class='speaker' y='29' text-anchor='middle' font-size='12' font-weight='bold'>{guest.name}</text></g>
+    <text class='speaker' y='29' text-anchor='middle' font-size='{size}' font-weight='bold'>{guest.name}</text></g>
     """
 }
 

@@ -40,8 +40,9 @@ pub fn shape(sex: Sex, x: Int, y: Int, width: Int, height: Int) -> Html {
     """
 }
 
-// `filling` draws what's written in a place, around 0, 0.
-pub fn draw(language: Language, party: Party, filling: fn(Int) -> Html) -> Block {
+// `filling` draws what's written in a place, around 0, 0. It's given the place, and how wide a line
+// of text can be there.
+pub fn draw(language: Language, party: Party, filling: fn(Int, Int) -> Html) -> Block {
   family = party.kinship.family
   columns = layout.columns(family)
   column = min(page.width / columns, widest_column)
@@ -52,6 +53,7 @@ pub fn draw(language: Language, party: Party, filling: fn(Int) -> Html) -> Block
 
   ys = family.places.map(place => top + place.generation * row_height + place_height / 2)
   width = column * 5 / 6
+  room = width * 9 / 10  // An oval is narrower at the top and bottom of the letters.
 
   var parts = List<Html>()
   for at, place in family.places {
@@ -62,7 +64,7 @@ pub fn draw(language: Language, party: Party, filling: fn(Int) -> Html) -> Block
     mark = if at == party.cradle { baby_mark(baby_label(language, place.sex)) } else { "" }
     parts.push("""
       <g class='place' transform='translate({xs[at]} {ys[at]})'>
-      {shape(place.sex, 0, 0, width, place_height)}{letter_badge(at, width)}{mark}{filling(at)}</g>
+      {shape(place.sex, 0, 0, width, place_height)}{letter_badge(at, width)}{mark}{filling(at, room)}</g>
 
       """)
   }

@@ -154,10 +154,13 @@ class Sheet:
         )
 
 
-def make(generations, level, seed, paper=None, language=None):
+def make(generations, level, seed, paper=None, language=None, names=None):
+    """`names` has a list of girls' names and a list of boys'. Either may be empty."""
     options = ["--generations", str(generations), "--level", level, "--seed", str(seed)]
     options += ["--paper", paper] if paper else []
     options += ["--language", language] if language else []
+    for option, given in zip(["--girls", "--boys"], names or []):
+        options += [option, ",".join(given)] if given else []
     outputs = ["-o", "sheet.svg", "-k", "key.svg", "-r", "pairs.txt"]
     subprocess.run([os.environ["PROGRAM"], *options, *outputs], check=True)
     with open("pairs.txt", encoding="utf-8") as pairs:
@@ -167,6 +170,7 @@ def make(generations, level, seed, paper=None, language=None):
             seed=seed,
             paper=paper,
             language=language or "en",
+            names=names,
             sheet=ElementTree.parse("sheet.svg").getroot(),
             key=ElementTree.parse("key.svg").getroot(),
             relations=pairs.read(),
@@ -181,15 +185,21 @@ def usual_recipes():
 # The first has the most remarks that there can be. On Letter, their sheets and keys are all shrunk.
 CROWDED = [(4, "hard", 312), (4, "hard", 100_082)]
 
+# The owner's class for the first of those.
+LONG_NAMES = (
+    "Wilhelmina Margarita Guadalupe Alexandra Jo Madeleine Emmanuelle".split(),
+    "Maximilian Mohammed Guillermo Alessandro Christophe Muhammad Abdoulaye Sebastián Al Montgomery".split(),
+)
 
-def check_each(check, recipes, paper=None, language=None):
+
+def check_each(check, recipes, paper=None, language=None, names=None):
     """Calls `check` on each recipe's pages, and returns what it returns, by recipe."""
     results = {}
     for recipe in recipes:
         try:
-            results[recipe] = check(make(*recipe, paper, language))
+            results[recipe] = check(make(*recipe, paper, language, names))
         except Exception:
-            where = f"on {paper or 'a4'} in {language or 'en'}"
+            where = f"on {paper or 'a4'} in {language or 'en'}" + (f" with {names}" if names else "")
             print("with --generations {} --level {} --seed {}".format(*recipe), where)
             raise
     return results

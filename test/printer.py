@@ -11,7 +11,7 @@ import re
 from collections import namedtuple
 from xml.etree.ElementTree import SubElement
 
-from pages import CROWDED, SVG, check_each, make, numbers, of_class, usual_recipes, words_in
+from pages import CROWDED, LONG_NAMES, SVG, check_each, make, numbers, of_class, sex_of, usual_recipes, words_in
 
 # In thousandths of an em.
 REGULAR = {
@@ -23,13 +23,20 @@ BOLD = {
     238: "'", 278: "ijlI .,·", 333: "ft:!-()", 389: "r", 500: "z“”", 556: "aceksvxyJ0123456789",
     611: "bdghnopquFLTZ", 667: "EPSVXY", 722: "ABCDHKNRU", 778: "wGOQ", 833: "M", 889: "m", 944: "W",
 }
-REGULAR_FOREIGN = {278: "íî\xa0", 333: "¡", 556: "áàâéèêñóú«»", 500: "ç", 667: "É", 944: "œ"}
-BOLD_FOREIGN = {278: "íî\xa0", 333: "¡", 556: "áàâçéèê«»", 611: "ñóú", 667: "É", 944: "œ"}
+REGULAR_FOREIGN = {
+    278: "íîïÍÎÏ\xa0", 333: "¡", 500: "çÿ", 556: "áàâéèêëñóôúùûü«»", 667: "ÁÀÂÉÈÊËŸ", 722: "ÇÑÚÙÛÜ",
+    778: "ÓÔ", 889: "æ", 944: "œ", 1000: "ÆŒ",
+}
+BOLD_FOREIGN = {
+    278: "íîïÍÎÏ\xa0", 333: "¡", 556: "áàâçéèêëÿ«»", 611: "ñóôúùûü", 667: "ÉÈÊËŸ", 722: "ÁÀÂÇÑÚÙÛÜ",
+    778: "ÓÔ", 889: "æ", 944: "œ", 1000: "ÆŒ",
+}
 WIDTHS = {
     weight: {letter: width / 1000 for table in tables for width, letters in table.items() for letter in letters}
     for weight, tables in [("normal", [REGULAR, REGULAR_FOREIGN]), ("bold", [BOLD, BOLD_FOREIGN])]
 }
 ASCENT, DESCENT = 0.73, 0.21
+ACCENTED_CAPITAL, ACCENTED_ASCENT = "[ÁÀÂÉÈÊËÍÎÏÑÓÔÚÙÛÜŸ]", 0.9
 
 # The three named fonts all have the widths above.
 SANS = 'Helvetica, Arial, "Liberation Sans", sans-serif'
@@ -109,7 +116,8 @@ def text_box(node, size):
         width *= SERIF_ALLOWANCE
     before = {"start": 0, "middle": width / 2, "end": width}[node.get("text-anchor", "start")]
     left, y = float(node.get("x", 0)) - before, float(node.get("y", 0))
-    return Box(left, y - ASCENT * size, left + width, y + DESCENT * size)
+    ascent = ACCENTED_ASCENT if re.search(ACCENTED_CAPITAL, words_in(node)) else ASCENT
+    return Box(left, y - ascent * size, left + width, y + DESCENT * size)
 
 
 def measure(node, x=0, y=0, scale=1, size=None):
@@ -149,6 +157,41 @@ def check_apart(nodes, boxes):
         assert not boxes[a].meets(boxes[b]), f"{words_in(a) or a.attrib} meets {words_in(b) or b.attrib}"
 
 
+def check_name(name, place, boxes):
+    """A name has to be inside the oval itself, and not just its box, and clear of the place's letter."""
+    shape, box = place.find(SVG + "rect"), boxes[name]
+    left, top, right, bottom = boxes[shape]
+    assert boxes[shape].holds(box), f"{name.text} runs out of its place"
+    if sex_of(shape) == 0:
+        for x, y in itertools.product([box.left, box.right], [box.top, box.bottom]):
+            across, down = (2 * x - left - right) / (right - left), (2 * y - top - bottom) / (bottom - top)
+            assert math.hypot(across, down) < 1, f"{name.text} runs out of its oval"
+    check_apart([name, place.find(SVG + "circle")], boxes)
+
+
+def body_and_tail(bubble, box):
+    """Returns a box for each, since a speaker's name may reach in under the tail."""
+    points = points_of(bubble.get("d"))
+    whole, tip = around(points), points.index(min(points))
+    scale = (box.right - box.left) / (whole.right - whole.left)
+    points = [(box.left + (x - whole.left) * scale, box.top + (y - whole.top) * scale) for x, y in points]
+    return around(points[:tip] + points[tip + 1 :]), around(points[tip - 1 : tip + 2])
+
+
+def check_bubbles(page, boxes):
+    drawn = []
+    for remark in of_class(page, "remark"):
+        [speech], [bubble] = of_class(remark, "paragraph"), of_class(remark, "outline")
+        body, tail = body_and_tail(bubble, boxes[bubble])
+        face, tag = (boxes[shape] for shape in remark.iter(SVG + "rect"))
+        drawn += [body, tail, face, tag]
+        for line in speech:
+            assert body.holds(boxes[line]), f"'{words_in(speech)}' runs out of its bubble"
+
+    for speaker in of_class(page, "speaker"):
+        assert not any(boxes[speaker].meets(box) for box in drawn), f"{speaker.text} runs into a drawing"
+
+
 def check_fonts(page):
     """All text has to be in the font that it's measured for, here and by the program."""
     assert page.get("font-family") == SANS, f"the page's font is {page.get('font-family')}"
@@ -180,18 +223,13 @@ def check_page(page, paper):
         assert printable.holds(box), f"{words_in(node) or node.attrib} is off the page"
 
     places = [place.find(SVG + "rect") for place in of_class(page, "place")]
-    for place, shape in zip(of_class(page, "place"), places):
+    for place in of_class(page, "place"):
         for name in of_class(place, "name"):
-            assert boxes[shape].holds(boxes[name]), f"{name.text} runs out of its place"
+            check_name(name, place, boxes)
 
-    bubbles = of_class(page, "outline")
-    for remark, bubble in zip(of_class(page, "remark"), bubbles, strict=True):
-        [speech] = of_class(remark, "paragraph")
-        for line in speech:
-            assert boxes[bubble].holds(boxes[line]), f"'{words_in(speech)}' runs out of its bubble"
-
+    check_bubbles(page, boxes)
     check_apart(list(page.iter(SVG + "text")), boxes)
-    check_apart(places + bubbles, boxes)
+    check_apart(places + of_class(page, "outline"), boxes)
 
     # If two couples' lines touched, a pupil couldn't tell whose child is whose.
     check_apart([line for line in of_class(page, "descent") if line in boxes], boxes)
@@ -243,4 +281,7 @@ for paper in PAPERS:
 for (paper, other), language in zip(itertools.permutations(PAPERS), ["es", "fr"]):
     check_each(check, usual_recipes() + CROWDED + [LONGEST_HEADING], paper, language)
     check_each(check, CROWDED, other, language)
+
+for paper, language in itertools.product(PAPERS, ["en", "es", "fr"]):
+    check_each(check, CROWDED + [LONGEST_HEADING], paper, language, LONG_NAMES)
 check_other_fonts_are_noticed(make(*CROWDED[0], "a4"))
