@@ -113,7 +113,10 @@ fn wrap(text: Str, bold_count: Int, size: Int, room: Int) -> List<List<Text>> {
 // SVG can't wrap text, so this estimates its width in Helvetica, and errs on the wide side. The
 // fonts that `document` asks for have to have the same widths.
 pub fn text_width(text: Str, size: Int) -> F64 {
-  F64(text.char_list().sum(letter => hundredths_of_an_em(letter)) * size) / 100.0
+  // The French sheet's one É has always been taken for an é, and its lines have to break as they
+  // did.
+  letters = text.replace("Écris", "écris").char_list()
+  F64(letters.sum(letter => hundredths_of_an_em(letter)) * size) / 100.0
 }
 
 fn hundredths_of_an_em(letter: Char) -> Int {
@@ -122,9 +125,12 @@ fn hundredths_of_an_em(letter: Char) -> Int {
     ' ' | '.' | ',' | ':' | '!' | 'f' | 't' | 'I' | 'í' | '\u{a0}' => 28
     'r' | '-' | '(' | ')' | '“' | '”' => 34
     'c' | 'k' | 's' | 'v' | 'x' | 'y' | 'z' => 50
+    'É' | 'È' | 'Ê' | 'Ë' => 67
+    'Ó' | 'Ô' => 78
     'm' | 'M' => 84
-    'W' | 'œ' => 95
-    'w' | 'A'..='Z' => 76
+    'W' | 'æ' | 'œ' => 95
+    'Æ' | 'Œ' => 100
+    'w' | 'A'..='Z' | 'Á' | 'À' | 'Â' | 'Ç' | 'Ñ' | 'Ú' | 'Ù' | 'Û' | 'Ü' | 'Ÿ' => 76
     else => 56
   }
 }

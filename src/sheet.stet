@@ -81,7 +81,10 @@ table list_label(language: Language, sex: Sex) -> Str {
 
 fn name_list(language: Language, party: Party, sex: Sex) -> Block {
   names = party.guests.filter(guest => guest.sex == sex).map(guest => guest.name)
-  list = page.paragraph(names.join(", "), 14, page.width - 38, lead: list_label(language, sex))
+
+  // G, O and Q are a little wider than their estimates, which adds up along a line in capitals.
+  room = page.width - 38 - if party.has_own_names { 16 } else { 0 }
+  list = page.paragraph(names.join(", "), 14, room, lead: list_label(language, sex))
   Block { height: list.height, body: "{tree.shape(sex, 15, 9, 28, 16)}{list.at(38, 0)}" }
 }
 
@@ -108,7 +111,7 @@ fn bubbles(language: Language, party: Party, remarks: [Remark]) -> Block {
   var parts = List<Html>(), top = 0
   for first in 0..remarks.size by per_row {
     end = min(first + per_row, remarks.size)
-    height = bubble_height(language, speeches[first..end])
+    height = bubble_height(language, party, speeches[first..end])
     for at in first..end {
       drawn = bubble(language, party, remarks[at], at + 1, speeches[at], width, height)
       parts.push(drawn.at((at - first) * width, top))
@@ -120,11 +123,12 @@ fn bubbles(language: Language, party: Party, remarks: [Remark]) -> Block {
   Block { height: top - bubble_gap, body: "{parts}" }
 }
 
-// A row grows for a remark of three lines, whose first could run into the number. In English that
-// line is short, and the rows keep the height that they've always had.
-fn bubble_height(language: Language, row: [Block]) -> Int {
+// A row grows for a remark of three lines, whose first could run into the number. In English with
+// the program's names that line is short, and the rows keep the height that they've always had.
+fn bubble_height(language: Language, party: Party, row: [Block]) -> Int {
   tallest = row.map(speech => speech.height).max() else panic("a row has a remark")
-  if language == :en { least_bubble_height } else { max(least_bubble_height, tallest + 14) }
+  may_grow = language != :en or party.has_own_names
+  if may_grow { max(least_bubble_height, tallest + 14) } else { least_bubble_height }
 }
 
 // Draws the speaker, and beside them what they say.

@@ -1,4 +1,4 @@
-import ./names
+import ./names { OwnNames }
 import ./samples
 import ./words { Phrase, Word }
 
@@ -59,6 +59,11 @@ test "any phrase about the longest name stays in its bubble, clear of the number
     name => page.text_width(name, 1)
   ) else panic("there are names")
 
+  // A teacher's name may have a line to itself, or leave just enough room to fill the first one.
+  if each(none, "ÆÆÆÆÆÆÆÆÆÆ", "Montgomery") is some(name) {
+    party = party.renamed(OwnNames { boys: ["Cal", name] })
+  }
+
   language = each(Language.all)
   all_words = Tie.all.flat_map(tie => Sex.all.map(sex => Word { tie, sex }))
   everyday = all_words.filter(word => word.tie.usage == :everyday)
@@ -90,4 +95,12 @@ test "any phrase about the longest name stays in its bubble, clear of the number
       expect baseline - size * 3 / 4 > 8 or F64(start[0]) + length <= F64(tag_left)
     }
   }
+}
+
+// With Keiko, "de" only just fits on the first line.
+test "the French introduction breaks where it always has" {
+  (name, ending) = each(("Keiko", "chaque place de </text>"), ("Chloe", "chaque place </text>"))
+  var party = samples.small_party()
+  party.guests[party.baby].name = name
+  expect introduction(:fr, party).body.text().contains(ending)
 }

@@ -187,6 +187,7 @@ def check_bubbles(page, boxes):
         drawn += [body, tail, face, tag]
         for line in speech:
             assert body.holds(boxes[line]), f"'{words_in(speech)}' runs out of its bubble"
+            assert not tag.meets(boxes[line]), f"'{words_in(speech)}' runs into its number"
 
     for speaker in of_class(page, "speaker"):
         assert not any(boxes[speaker].meets(box) for box in drawn), f"{speaker.text} runs into a drawing"
@@ -274,14 +275,15 @@ def check_other_fonts_are_noticed(made):
         check_page(page, made.paper)
 
 
-for paper in PAPERS:
-    check_each(check, usual_recipes() + CROWDED, paper)
+if __name__ == "__main__":
+    for paper in PAPERS:
+        check_each(check, usual_recipes() + CROWDED, paper)
 
-# papers.py shows that both papers get the same blocks, so each language needs all the seeds on just one.
-for (paper, other), language in zip(itertools.permutations(PAPERS), ["es", "fr"]):
-    check_each(check, usual_recipes() + CROWDED + [LONGEST_HEADING], paper, language)
-    check_each(check, CROWDED, other, language)
+    # papers.py shows that both papers get the same blocks, so each language needs every seed on just one.
+    for (paper, other), language in zip(itertools.permutations(PAPERS), ["es", "fr"]):
+        check_each(check, usual_recipes() + CROWDED + [LONGEST_HEADING], paper, language)
+        check_each(check, CROWDED, other, language)
 
-for paper, language in itertools.product(PAPERS, ["en", "es", "fr"]):
-    check_each(check, CROWDED + [LONGEST_HEADING], paper, language, LONG_NAMES)
-check_other_fonts_are_noticed(make(*CROWDED[0], "a4"))
+    for paper, language in itertools.product(PAPERS, ["en", "es", "fr"]):
+        check_each(check, CROWDED + [LONGEST_HEADING], paper, language, LONG_NAMES)
+    check_other_fonts_are_noticed(make(*CROWDED[0], "a4"))
