@@ -170,7 +170,6 @@ def make(generations, level, seed, paper=None, language=None, names=None):
             seed=seed,
             paper=paper,
             language=language or "en",
-            names=names,
             sheet=ElementTree.parse("sheet.svg").getroot(),
             key=ElementTree.parse("key.svg").getroot(),
             relations=pairs.read(),
