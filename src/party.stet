@@ -24,6 +24,13 @@ pub fn Party.size(self) -> Size { @guests.size }
 
 // Gives the teacher's names to the first guests of each sex. Nobody moves.
 pub fn Party.renamed(self, own: OwnNames) -> Party {
+  claim @differs_only_in_names(result)
+  claim every at, guest in @guests {
+    given = if guest.sex == :female { own.girls } else { own.boys }
+    position = @guests[..at].count(earlier => earlier.sex == guest.sex)
+    result.guests[at].name == if position < given.size { given[position] } else { guest.name }
+  }
+
   guests = List.filled_by(@guests.size, at => {
     Guest { name, sex } = @guests[at]
     earlier = @guests[..at].count(guest => guest.sex == sex)
@@ -31,6 +38,20 @@ pub fn Party.renamed(self, own: OwnNames) -> Party {
   })
 
   Party { ..self, guests, has_own_names: not own.is_empty() }
+}
+
+pub spec fn Party.differs_only_in_names(self, other: Party) -> Bool {
+  other.kinship == @kinship
+    and other.baby == @baby
+    and other.cradle == @cradle
+    and other.guests.size == @guests.size
+    and every at, guest in @guests { other.guests[at].sex == guest.sex }
+}
+
+pub spec fn Party.names_differ(self) -> Bool {
+  every a in 0..@guests.size {
+    every b in 0..@guests.size { a == b or @guests[a].name != @guests[b].name }
+  }
 }
 
 pub fn Remark.people(self) -> [Int; 2] { [@speaker, @subject] }

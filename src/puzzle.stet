@@ -53,6 +53,17 @@ pub data SharedName { guest: Guest }
 // Returns the same puzzle, with a teacher's names in it. It fails if two guests would have the same
 // name, since a pupil couldn't tell which of them a remark means.
 pub fn Puzzle.renamed(self, own: OwnNames) -> Puzzle {
+  claim if succeeds {
+    result.party == @party.renamed(own)
+      and @party.differs_only_in_names(result.party)
+      and result.remarks == @remarks
+      and result.steps == @steps
+      and result.answer == @answer
+  }
+
+  claim if succeeds and @party.names_differ() { result.party.names_differ() }
+  claim if fails { not @party.renamed(own).names_differ() }
+
   renamed = @party.renamed(own)
   for guest in renamed.guests {
     is_shared = renamed.guests.count(other => other.name == guest.name) > 1
