@@ -36,3 +36,43 @@ I found no bug.
 4. **/dev/null counts as a file that two outputs can't share.** `--out /dev/null --key /dev/null
    --relations pairs.txt` exits with 2 and saves no relations. That follows NOTES.md, but nothing could
    be lost there. Should it be allowed?
+
+## 2027-01-09, a second look
+I found no bug.
+
+### What I tried
+- 1,500 sheets and their keys measured in Chromium, by the font's own letters and the drawn shapes,
+  over every level, size, language and paper. Three in four had long or accented names, some in
+  capitals. No text left its bubble or place, came near the edge, or met other text, a face or a number.
+- Printing seed 312's sheet and key to PDF from Chromium, on both papers, with margins from none to an
+  inch. Each took one page.
+- The checks that the first review doesn't mention, on more seeds than the gate gives them: teacher.py on
+  6,000 puzzles, translator.py on 2,400 and register.py on 360. So the relations, the added clues and
+  the rules in NOTES.md were checked too.
+- 326,000 English keys, with seeds from 600,000 up. None failed, none took over 0.3 s, and no name took
+  more than three remarks to place.
+- Names that look like the pages' own words: el, le, La, de, en, va, Baby and Écris. A list of 30,000
+  names, one name in both lists, a list split by the shell, and the C locale.
+- Odd spellings of options and seeds. Outputs to a folder, a loop of links, a linked folder, `>(…)`,
+  /dev/fd/3, a private file, a name of 255 bytes, and one that isn't UTF-8.
+- Forty runs at once, all saving to the same sheet and key. Three exited with 2 and said that the key
+  "is named for two outputs", though each run named it once. I don't count that, since such runs
+  replace one another's pages anyway.
+
+### For the owner to decide
+These follow on from the four above.
+
+5. **Without `--seed`, the same command works or fails by chance.** The program picks a seed, and then
+   refuses it if its puzzle keeps one of the teacher's names. `--girls Lucy,Emma,Grace --boys Noah,Leo,Sam`
+   exited with 2 in 142 of 500 runs. The message is like "two people in this puzzle would be called
+   Nora", and doesn't say that running it again may work. This is part of question 1, but here the
+   teacher asked for no particular puzzle. Should the program pick another seed?
+6. **In a wider font, nearly every page is spoiled.** README.md and NOTES.md name this gap. I changed
+   the font of 150 puzzles to DejaVu Sans, as a computer without Helvetica, Arial or Liberation Sans
+   might. Every sheet had text past the 6 mm margin, 143 had text running into other text, and 70 had a
+   remark outside its bubble. Of the keys, 142 had such a fault. `--seed 694434 -g 4 -l hard -p letter`
+   is one. Is it enough that README.md names the fonts?
+7. **A name can be set very small.** The ticket allows a smaller name, and gives no least size. With
+   `--seed 876612 -g 4 -l hard -p letter --language es --boys Al,Bo,Ed,Pau,Luc,MONTGOMERY`, the key's tree
+   has MONTGOMERY at 5 points, or Montgomery at 6. With a whole class of long names in capitals it fell
+   to 4.4, before any shrinking for a printer's margins. Should there be a least size?
