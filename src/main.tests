@@ -368,3 +368,24 @@ test "with either option, the line with the seed ends in own names on both pages
     }
   })
 }
+
+test "names that differ only in capitals or accents are refused" with scenarios {
+  with_tool(() => {
+    (options, named) = each(
+      (
+        "--language es --girls Sofía",
+        "--girls: two people in this puzzle would be called \"Sofía\"",
+      ),
+      ("--level easy --girls RUTH", "--girls: two people in this puzzle would be called RUTH"),
+      (
+        "--level easy --girls Noël,Ana --boys NOEL",
+        "--boys: two people in this puzzle would be called NOEL",
+      ),
+    )
+    sheet_option = each("", "--out sheet.svg")
+    expect run_command("--seed 7 {options} {sheet_option} -k key.svg -r pairs.txt")
+      == CommandResult { exit_code: 2, stderr: "family-tree: {named}\n" }
+
+    for file in ["sheet.svg", "key.svg", "pairs.txt"] { expect read_file("{file}") is none }
+  })
+}
