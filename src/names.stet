@@ -1,4 +1,5 @@
 // First names: the program's, and those that a teacher gives.
+import text_search
 import unicode
 import ./family { Sex }
 
@@ -19,7 +20,11 @@ pub fn of(sex: Sex) -> [Text] {
   if sex == :female { female } else { male }
 }
 
-expect Set.of(female + male).size == female.size + male.size
+// Whether a pupil would take these for one name. Capitals and accents don't count, and æ and œ are
+// read as ae and oe.
+pub fn are_same(first: Str, second: Str) -> Bool {
+  text_search.fold(first) == text_search.fold(second)
+}
 
 // A teacher's names, in the order that they were typed.
 pub data OwnNames { girls: List<Text> = [], boys: List<Text> = [] }

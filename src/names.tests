@@ -31,3 +31,45 @@ test "any other name is refused, wherever it comes in the list" {
 
   panic("it was accepted")
 }
+
+// Each letter that a name may have, in lower case, with what it's read as.
+fn readings() -> List<(Char, Text)> {
+  plain = "abcdefghijklmnopqrstuvwxyz".char_list().map(letter => (letter, "{letter}"))
+  added = [
+    ("áàâ", "a"),
+    ("æ", "ae"),
+    ("ç", "c"),
+    ("éèêë", "e"),
+    ("íîï", "i"),
+    ("ñ", "n"),
+    ("óô", "o"),
+    ("œ", "oe"),
+    ("úùûü", "u"),
+    ("ÿ", "y"),
+  ]
+  plain + added.flat_map(
+    ((letters, reading)) => letters.char_list().map(letter => (letter, copy reading))
+  )
+}
+
+test "two letters are the same just if they're read alike, in either case" {
+  for (letter, reading) in readings() {
+    for typed in [letter, unicode.upper_char(letter)] {
+      expect are_same("L{typed}a", "L{reading}a")
+      for (other, other_reading) in readings() {
+        expect are_same("L{typed}a", "L{other}a") == (reading == other_reading)
+      }
+    }
+  }
+}
+
+test "any other difference makes a different name" {
+  (first, second) =
+    each(("Sara", "Sarah"), ("Ana", "Anna"), ("Ana", "AnaB"), ("Amy", "May"), ("Zoé", "Zoey"))
+  expect not are_same(first, second) and not are_same(second, first)
+}
+
+test "no two of the program's names are the same" {
+  all = female + male
+  for name in all { expect all.count(other => are_same(name, other)) == 1 }
+}

@@ -50,7 +50,7 @@ pub spec fn Party.differs_only_in_names(self, other: Party) -> Bool {
 
 pub spec fn Party.names_differ(self) -> Bool {
   every a in 0..@guests.size {
-    every b in 0..@guests.size { a == b or @guests[a].name != @guests[b].name }
+    every b in 0..@guests.size { a == b or not names.are_same(@guests[a].name, @guests[b].name) }
   }
 }
 
