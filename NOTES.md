@@ -27,6 +27,8 @@
     those that the seed gives without them.
 13. Every name is printed whole, stays inside its place or bubble if it has one, and runs into nothing
     else.
+14. No two people in a puzzle have the same name. Two names are the same if they match once capitals and
+    accents are ignored, with ç read as c, ñ as n, æ as ae and œ as oe.
 
 ## Other rules
 - A tree descends from one couple. Those who marry in have no parents or siblings in it.
@@ -64,8 +66,7 @@
 - The letters that Spanish and French add to a name are á à â æ ç é è ê ë í î ï ñ ó ô œ ú ù û ü ÿ. A
   letter with a separately typed accent counts as one, and is written as one. Tabs and no-break spaces
   around a name are ignored too.
-- Two names are the same only if they're printed alike, so Ana and ANA, or Ines and Inès, may both be
-  in a puzzle. I may repeat a name that goes unused, or give one that my names replace.
+- I may repeat a name that goes unused, or give one that my names replace.
 - A name is set smaller only under a face or in a place on the key, and only if it's too long there.
 - Places are lettered in reading order, without I and O.
 - A page is upright, and its SVG gives the paper's size: 210 by 297 mm for A4, or 8.5 by 11 inches for

@@ -40,6 +40,23 @@ pub fn Party.renamed(self, own: OwnNames) -> Party {
   Party { ..self, guests, has_own_names: not own.is_empty() }
 }
 
+// Returns the other guests who have this one's name.
+pub fn Party.namesakes(self, guest: Int) -> List<Int> {
+  claim every other in 0..@guests.size {
+    result.has(other)
+      == (other != guest and names.are_same(@guests[guest].name, @guests[other].name))
+  }
+
+  claim every other in result { 0 <= other < @guests.size }
+
+  var found = List<Int>()
+  for at, other in @guests {
+    if at != guest and names.are_same(@guests[guest].name, other.name) { found.push(at) }
+  }
+
+  found
+}
+
 pub spec fn Party.differs_only_in_names(self, other: Party) -> Bool {
   other.kinship == @kinship
     and other.baby == @baby
@@ -50,7 +67,9 @@ pub spec fn Party.differs_only_in_names(self, other: Party) -> Bool {
 
 pub spec fn Party.names_differ(self) -> Bool {
   every a in 0..@guests.size {
-    every b in 0..@guests.size { a == b or not names.are_same(@guests[a].name, @guests[b].name) }
+    every b in 0..@guests.size {
+      a == b or not names.are_same(@guests[a].name, @guests[b].name)
+    }
   }
 }
 

@@ -65,8 +65,16 @@ pub fn Puzzle.renamed(self, own: OwnNames) -> Puzzle {
   claim if fails { not @party.renamed(own).names_differ() }
 
   renamed = @party.renamed(own)
-  for guest in renamed.guests {
-    is_shared = renamed.guests.count(other => other.name == guest.name) > 1
+  for at, guest in renamed.guests {
+    invariant every done in 0..at {
+      every other in 0..renamed.guests.size {
+        other == done
+          or renamed.guests[done].name == @party.guests[done].name
+          or not names.are_same(renamed.guests[done].name, renamed.guests[other].name)
+      }
+    }
+
+    is_shared = not renamed.namesakes(at).is_empty()
     if is_shared and own.of(guest.sex).has(guest.name) { fail SharedName { guest } }
   }
 

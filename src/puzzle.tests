@@ -55,6 +55,11 @@ test "a name may be repeated or already in the puzzle, if only one person ends u
   expect names_after(OwnNames { girls: ["Ann"] }) == "Ann Bea Cal Dot Eve Fay Gus Hal"
   expect names_after(OwnNames { girls: ["Cal", "Ann"], boys: ["Bea"] })
     == "Cal Ann Bea Dot Eve Fay Gus Hal"
-  expect names_after(OwnNames { boys: ["Al", "AL", "Ál", "Al", "Fay"] })
-    == "Ann Bea Al Dot Eve Fay AL Ál"
+  expect names_after(OwnNames { boys: ["Al", "Ali", "Ed", "Al", "ÁL", "Fay"] })
+    == "Ann Bea Al Dot Eve Fay Ali Ed"
+}
+
+test "two people can't have names that differ only in capitals or accents" {
+  boys: List<Text> = each(["Al", "AL"], ["Al", "Ed", "Ál"], ["FAY"], ["Ève"], ["Cæsar", "Caesar"])
+  expect small_puzzle().renamed(OwnNames { boys }) fails SharedName { .. }
 }
