@@ -292,6 +292,10 @@ test "a teacher's names stand in the relations where the old ones stood" with sc
     (wanted, options) = each(
       ("own-en-3-easy-7.txt", "-l easy -s 7 --girls Ana,Marta --boys Juan"),
       (
+        "joined-en-3-easy-7.txt",
+        "-l easy -s 7 --girls Ana --boys Emile --girls Esmé,Olivia --boys JUAN",
+      ),
+      (
         "own-es-3-easy-7.txt",
         "-l easy -s 7 --language es --boys 'Raúl, Juan, Íñigo, Al, Pedro, Iker, Mateo'",
       ),
@@ -387,5 +391,17 @@ test "names that differ only in capitals or accents are refused" with scenarios 
       == CommandResult { exit_code: 2, stderr: "family-tree: {named}\n" }
 
     for file in ["sheet.svg", "key.svg", "pairs.txt"] { expect read_file("{file}") is none }
+  })
+}
+
+test "a second list is joined to the first" with scenarios {
+  with_tool(() => {
+    option = each("--girls", "--boys")
+    expect run_command("--seed 7 {option} Ana {option} Marta")
+      == run_command("--seed 7 {option} Ana,Marta")
+    expect run_command("--seed 7 {option} R2D2 {option} Marta") == CommandResult {
+      exit_code: 2,
+      stderr: "family-tree: {option}: R2D2 isn't a name of 2 to 10 English, Spanish or French letters\n",
+    }
   })
 }
