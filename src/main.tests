@@ -405,3 +405,61 @@ test "a second list is joined to the first" with scenarios {
     }
   })
 }
+
+// A name on a command line. It may follow a comma, if the name before it is of the same sex.
+data Typed { sex: Sex, follows_comma: Bool }
+type Class = List<Typed> where 1 <= it.size <= 16
+
+fn options_for(class: Class, spelled: [Text]) -> Text {
+  var options = ""
+  for at, typed in class {
+    is_same_list = typed.follows_comma and at > 0 and class[at - 1].sex == typed.sex
+    option = if typed.sex == :female { "--girls" } else { "--boys" }
+    options.add(if is_same_list { ",{spelled[at]}" } else { " {option} {spelled[at]}" })
+  }
+
+  options
+}
+
+test "however names are typed, each is checked, and they're used in order until nobody is left" (
+  class: Class,
+  wrong: u8,
+) with scenarios {
+  set_time_limit(120s)
+  with_tool(() => {
+    spelled = List.filled_by(class.size, at => "Pupil{Char(u8(at) + 'A')}")
+
+    // The puzzle's own names, with the first to be replaced at the end.
+    var women: List<Text> = ["Ruth", "Olive", "Nora", "Grace", "Esme"]
+    var men: List<Text> = ["Max", "Luis", "Emil", "Diego", "Arthur"]
+    var expected = run_command("-l easy -s 7 -o sheet.svg -r /dev/stdout").stdout
+    for at, typed in class {
+      edit left = if typed.sex == :female { women } else { men }
+      if left.pop() is some(name) { expected = expected.replace(name, spelled[at]) }
+    }
+
+    expect run_command("-l easy -s 7 -o sheet.svg -r /dev/stdout {options_for(class, spelled)}")
+      == CommandResult { stdout: expected }
+
+    var misspelled = copy spelled
+    misspelled[wrong % class.size] = "R2D2"
+    refused = run_command("-l easy -s 7 {options_for(class, misspelled)}")
+    expect refused.exit_code == 2 and refused.stdout == "" and refused.stderr.contains("R2D2")
+  })
+}
+
+test "for every other option, the last wins" with scenarios {
+  with_tool(() => {
+    earlier = "-s 8 -g 4 -l hard -p letter --language fr -o a -k b -r c"
+    later = "-s 7 -g 3 -l easy -p a4 --language en -o d -k e -r f"
+    expect run_command("{earlier} {later}") == CommandResult {}
+    expect run_command("-s 7 -l easy -o sheet.svg -k key.svg -r pairs.txt") == CommandResult {}
+    for (first, last, alone) in [
+      ("a", "d", "sheet.svg"),
+      ("b", "e", "key.svg"),
+      ("c", "f", "pairs.txt"),
+    ] {
+      expect read_file(first) is none and read_file(last) == read_file(alone)
+    }
+  })
+}
