@@ -29,6 +29,7 @@
     else.
 14. No two people in a puzzle have the same name. Two names are the same if they match once capitals and
     accents are ignored, with ç read as c, ñ as n, æ as ae and œ as oe.
+15. Every name that I type is checked, and goes unused only if the puzzle has nobody left for it.
 
 ## Other rules
 - A tree descends from one couple. Those who marry in have no parents or siblings in it.

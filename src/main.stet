@@ -19,8 +19,8 @@ data Options {
   seed: u32?,                    // make the puzzle with this number, and not a random one
   paper: Paper = :a4,            // what the sheet and the key will be printed on
   language: Language = :en,      // English, Spanish or French, for the pages and the relations
-  girls: cli.AnyText?,           // your own names for the women and girls, as in Ana,Marta
-  boys: cli.AnyText?,            // your own names for the men and boys, as in Juan,Luc
+  girls: List<cli.AnyText>,      // your own names for the women and girls, as in Ana,Marta
+  boys: List<cli.AnyText>,       // your own names for the men and boys, as in Juan,Luc
   out: cli.File?,                // save the sheet here, and don't print it
   key: cli.File?,                // also save the answer key, as SVG
   relations: cli.File?,          // also save how each pair is related, as text
@@ -47,8 +47,8 @@ table option_for(sex: Sex) -> LogLine {
   :male   => "--boys"
 }
 
-fn names_in(option: cli.AnyText?, sex: Sex) -> List<Text> {
-  if option is some(typed) { names.parse(sex, typed.text()) } else { [] }
+fn names_in(lists: [cli.AnyText], sex: Sex) -> List<Text> {
+  lists.flat_map(typed => names.parse(sex, typed.text()))
 }
 
 fn run(options: Options) {
