@@ -463,3 +463,64 @@ test "for every other option, the last wins" with scenarios {
     }
   })
 }
+
+fn seed_on(page: Str) -> Text {
+  (_, some(rest)) = page.cut_text(" · seed ") else panic("the page has no seed")
+  rest.cut(' ').0
+}
+
+test "without a seed, names always get a puzzle, and its seed makes it again" with scenarios {
+  set_time_limit(120s)
+  with_tool(() => {
+    (recipe, girls, boys, runs) = each(
+      ("", "Lucy,Emma,Grace", "Noah,Leo,Sam", 20),
+      ("--generations 4 --level hard", "Zoe,Yasmin,Wendy", "Zack,Yusuf,Walter", 1),
+    )
+    options = "{recipe} --girls {girls} --boys {boys}"
+    var seeds = Set<Text>()
+    for _ in 0..runs {
+      expect run_command("{options} -o sheet.svg -k key.svg -r pairs.txt") == CommandResult {}
+      sheet_page = read_file("sheet.svg") else panic("no sheet")
+      for list in [girls, boys] { expect sheet_page.contains(list.replace(",", ", ")) }
+
+      seed = seed_on(sheet_page)
+      seeds.add(seed)
+      expect run_command("{options} -s {seed} -k again.svg -r again.txt")
+        == CommandResult { stdout: sheet_page }
+      expect read_file("again.svg") == read_file("key.svg")
+      expect read_file("again.txt") == read_file("pairs.txt")
+    }
+
+    expect seeds.size > runs / 2  // It picks at random.
+  })
+}
+
+test "without a seed, a name that's given twice is refused, even if it might go unused"
+    with scenarios {
+  with_tool(() => {
+    eleven = "Ana,Bea,Cruz,Dora,Eva,Flor,Gema,Inés,Julia,Lola,Marta"
+    (options, option, name) = each(
+      ("--girls {eleven},Ines", "--girls", "Ines"),
+      ("--girls {eleven} --boys MARTA", "--boys", "MARTA"),
+      ("--boys {eleven} --boys Juan,Lóla", "--boys", "\"Lóla\""),
+      ("--girls Ana,Ana", "--girls", "Ana"),
+    )
+    sheet_option = each("", "--out sheet.svg")
+    expect run_command("--level easy {options} {sheet_option} -k key.svg -r pairs.txt")
+      == CommandResult {
+        exit_code: 2,
+        stderr: "family-tree: {option}: two people in this puzzle would be called {name}\n",
+      }
+
+    for file in ["sheet.svg", "key.svg", "pairs.txt"] { expect read_file("{file}") is none }
+  })
+}
+
+test "with a seed, a name may be repeated if it goes unused, or given if it's replaced"
+    with scenarios {
+  with_tool(() => {
+    expect run_command("-l easy -s 7 --girls Ana,Bea,Eva,Jo,Mia,ANA")
+      == run_command("-l easy -s 7 --girls Ana,Bea,Eva,Jo,Mia")
+    expect run_command("-l easy -s 7 --girls Grace,Esmé -o sheet.svg") == CommandResult {}
+  })
+}
