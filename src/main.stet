@@ -8,7 +8,7 @@ import ./language { Language }
 import ./maker { Level, Recipe }
 import ./names { NotAName, OwnNames }
 import ./page { Paper }
-import ./puzzle { SharedName }
+import ./puzzle { Puzzle, SharedName }
 import ./relations
 import ./sheet
 
@@ -51,12 +51,28 @@ fn names_in(lists: [cli.AnyText], sex: Sex) -> List<Text> {
   lists.flat_map(typed => names.parse(sex, typed.text()))
 }
 
-fn run(options: Options) {
-  own = OwnNames { girls: names_in(options.girls, :female), boys: names_in(options.boys, :male) }
+// Makes a puzzle with the teacher's names in it. Returns it with the recipe that makes it again.
+fn make_puzzle(options: Options, own: OwnNames) -> (Recipe, Puzzle) {
+  // Without a seed, the names alone decide whether they're accepted.
+  claim if options.seed is none { succeeds == own.all_differ() }
+  claim if succeeds {
+    (recipe, puzzle) = result
+    recipe.generations == options.generations
+      and recipe.level == options.level
+      and (options.seed is none or options.seed == recipe.seed)
+      and identical(puzzle, maker.make(recipe).renamed(own))
+  }
+
   seed = options.seed else u32(Random.below(random_seeds))
   recipe = Recipe { seed, generations: options.generations, level: options.level }
+  (recipe, maker.make(recipe).renamed(own))
+}
+
+fn run(options: Options) {
+  own = OwnNames { girls: names_in(options.girls, :female), boys: names_in(options.boys, :male) }
+  (recipe, english) = make_puzzle(options, own)
   (paper, language) = (options.paper, options.language)
-  puzzle = maker.make(recipe).renamed(own).translated(language)
+  puzzle = english.translated(language)
   var used = List<io.Stat>()
   write(options.out, sheet.draw(paper, language, recipe, puzzle.party, puzzle.remarks), edit used)
   if options.key is some(file) {

@@ -35,6 +35,14 @@ pub fn OwnNames.of(self, sex: Sex) -> [Text] {
   if sex == :female { @girls } else { @boys }
 }
 
+// Whether no name is given twice, in one list or across both.
+pub spec fn OwnNames.all_differ(self) -> Bool {
+  all = @girls + @boys
+  every later in 0..all.size {
+    every earlier in 0..later { not are_same(all[earlier], all[later]) }
+  }
+}
+
 // `sex` says which of the teacher's lists it's in.
 pub data NotAName { sex: Sex, name: Text }
 
