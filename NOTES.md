@@ -1,10 +1,7 @@
 # Notes
 
 ## Open questions
-- What should happen when my names would give two people the same one? That's so if I give a name
-  twice, or give one that somebody else in the puzzle keeps. The ticket doesn't refuse it, but a remark
-  about "Ana" could then mean either person, which breaks rules 1, 2 and 5. So for now it's refused.
-  Would you rather that the other person got a new name?
+None.
 
 ## Rules that must always hold
 1. Every remark is true, by the definitions printed on my sheet.
@@ -30,6 +27,7 @@
 14. No two people in a puzzle have the same name. Two names are the same if they match once capitals and
     accents are ignored, with ç read as c, ñ as n, æ as ae and œ as oe.
 15. Every name that I type is checked, and goes unused only if the puzzle has nobody left for it.
+16. Without `--seed`, luck never decides whether my names are accepted.
 
 ## Other rules
 - A tree descends from one couple. Those who marry in have no parents or siblings in it.
@@ -67,7 +65,9 @@
 - The letters that Spanish and French add to a name are á à â æ ç é è ê ë í î ï ñ ó ô œ ú ù û ü ÿ. A
   letter with a separately typed accent counts as one, and is written as one. Tabs and no-break spaces
   around a name are ignored too.
-- I may repeat a name that goes unused, or give one that my names replace.
+- With `--seed`, I may repeat a name that goes unused, or give one that my names replace.
+- A refusal names just one of my names. Without `--seed`, that's the first to repeat an earlier one,
+  reading the girls before the boys.
 - A name is set smaller only under a face or in a place on the key, and only if it's too long there.
 - Places are lettered in reading order, without I and O.
 - A page is upright, and its SVG gives the paper's size: 210 by 297 mm for A4, or 8.5 by 11 inches for

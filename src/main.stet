@@ -8,6 +8,7 @@ import ./language { Language }
 import ./maker { Level, Recipe }
 import ./names { NotAName, OwnNames }
 import ./page { Paper }
+import ./party { Guest }
 import ./puzzle { Puzzle, SharedName }
 import ./relations
 import ./sheet
@@ -51,6 +52,10 @@ fn names_in(lists: [cli.AnyText], sex: Sex) -> List<Text> {
   lists.flat_map(typed => names.parse(sex, typed.text()))
 }
 
+fn Options.recipe(self, seed: u32) -> Recipe {
+  Recipe { seed, generations: @generations, level: @level }
+}
+
 // Makes a puzzle with the teacher's names in it. Returns it with the recipe that makes it again.
 fn make_puzzle(options: Options, own: OwnNames) -> (Recipe, Puzzle) {
   // Without a seed, the names alone decide whether they're accepted.
@@ -63,9 +68,20 @@ fn make_puzzle(options: Options, own: OwnNames) -> (Recipe, Puzzle) {
       and identical(puzzle, maker.make(recipe).renamed(own))
   }
 
-  seed = options.seed else u32(Random.below(random_seeds))
-  recipe = Recipe { seed, generations: options.generations, level: options.level }
-  (recipe, maker.make(recipe).renamed(own))
+  if options.seed is some(seed) {
+    recipe = options.recipe(seed)
+    return (recipe, maker.make(recipe).renamed(own))
+  }
+
+  if own.first_repeat() is some((sex, name)) { fail SharedName { guest: Guest { name, sex } } }
+
+  // Any limit on the tries would let luck refuse the names. The worst lists suit about one seed in
+  // a hundred.
+  loop {
+    recipe = options.recipe(u32(Random.below(random_seeds)))
+    puzzle = maker.make(recipe).renamed(own) catch _ { continue }
+    return (recipe, puzzle)
+  }
 }
 
 fn run(options: Options) {

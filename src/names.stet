@@ -20,11 +20,11 @@ pub fn of(sex: Sex) -> [Text] {
   if sex == :female { female } else { male }
 }
 
-// Whether a pupil would take these for one name. Capitals and accents don't count, and æ and œ are
-// read as ae and oe.
-pub fn are_same(first: Str, second: Str) -> Bool {
-  text_search.fold(first) == text_search.fold(second)
-}
+// Leaves out capitals and accents, and spells æ and œ as ae and oe.
+fn plain(name: Str) -> Text { text_search.fold(name) }
+
+// Whether a pupil would take these for one name.
+pub fn are_same(first: Str, second: Str) -> Bool { plain(first) == plain(second) }
 
 // A teacher's names, in the order that they were typed.
 pub data OwnNames { girls: List<Text> = [], boys: List<Text> = [] }
@@ -39,8 +39,28 @@ pub fn OwnNames.of(self, sex: Sex) -> [Text] {
 pub spec fn OwnNames.all_differ(self) -> Bool {
   all = @girls + @boys
   every later in 0..all.size {
-    every earlier in 0..later { not are_same(all[earlier], all[later]) }
+    every earlier in 0..later { plain(all[earlier]) != plain(all[later]) }
   }
+}
+
+// Returns the first name that's the same as an earlier one, and its list. The girls come first.
+pub fn OwnNames.first_repeat(self) -> (Sex, Text)? {
+  claim (result is none) == @all_differ()
+
+  all = @girls + @boys
+  var seen = Set<Text>()
+  for at, name in all {
+    invariant every earlier in 0..at { seen.has(plain(all[earlier])) }
+    invariant every spelling in seen {
+      any earlier in 0..at { plain(all[earlier]) == spelling }
+    }
+
+    if not seen.add(plain(name)) {
+      return (if at < @girls.size { :female } else { :male }, name)
+    }
+  }
+
+  none
 }
 
 // `sex` says which of the teacher's lists it's in.

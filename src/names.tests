@@ -34,7 +34,7 @@ test "any other name is refused, wherever it comes in the list" {
 
 // Each letter that a name may have, in lower case, with what it's read as.
 fn readings() -> List<(Char, Text)> {
-  plain = "abcdefghijklmnopqrstuvwxyz".char_list().map(letter => (letter, "{letter}"))
+  basic = "abcdefghijklmnopqrstuvwxyz".char_list().map(letter => (letter, "{letter}"))
   added = [
     ("áàâ", "a"),
     ("æ", "ae"),
@@ -47,7 +47,7 @@ fn readings() -> List<(Char, Text)> {
     ("úùûü", "u"),
     ("ÿ", "y"),
   ]
-  plain + added.flat_map(
+  basic + added.flat_map(
     ((letters, reading)) => letters.char_list().map(letter => (letter, copy reading))
   )
 }
