@@ -48,6 +48,12 @@ table option_for(sex: Sex) -> LogLine {
   :male   => "--boys"
 }
 
+fn refusal(shared: SharedName) -> LogLine {
+  Guest { name, sex } = shared.guest
+  clash: LogLine = "{option_for(sex)}: two people in this puzzle would be called {name}"
+  if shared.is_kept { "{clash} (give more names or try another seed)" } else { clash }
+}
+
 fn names_in(lists: [cli.AnyText], sex: Sex) -> List<Text> {
   lists.flat_map(typed => names.parse(sex, typed.text()))
 }
@@ -128,10 +134,7 @@ fn main() -> u8 {
         2,
         "family-tree: {option_for(bad.sex)}: {bad.name} isn't a name of 2 to 10 English, Spanish or French letters",
       )
-      SharedName(shared) => io.report(
-        2,
-        "family-tree: {option_for(shared.guest.sex)}: two people in this puzzle would be called {shared.guest.name}",
-      )
+      SharedName(shared) => io.report(2, "family-tree: {refusal(shared)}")
       SameFile(same) => io.report(2, "family-tree: {same.name} is named for two outputs")
       io.Error(e) => io.report(1, "family-tree: {e}")
     }

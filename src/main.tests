@@ -339,22 +339,29 @@ test "a wrong name is refused, even if it's unused, and nothing is written" with
   })
 }
 
+const advice = " (give more names or try another seed)"
+
 // This puzzle has Esme, Grace, Nora, Olive and Ruth, and Arthur, Diego, Emil, Luis and Max.
 test "names that would give two people the same one are refused" with scenarios {
   with_tool(() => {
-    (options, option, name) = each(
+    (options, option, ending) = each(
       ("--girls Ana,Ana", "--girls", "Ana"),
       ("--girls Alex --boys Alex", "--boys", "Alex"),
-      ("--girls Nora", "--girls", "Nora"),
-      ("--boys Nora", "--boys", "Nora"),
-      ("--girls Ana,Max", "--girls", "Max"),
+      ("--girls Nora", "--girls", "Nora{advice}"),
+      ("--boys Nora", "--boys", "Nora{advice}"),
+      ("--girls Ana,Max", "--girls", "Max{advice}"),
+      ("--boys Al,Bo,Ed,Jo,ruth", "--boys", "ruth{advice}"),
+      ("--girls Ana,Bea,LUIS", "--girls", "LUIS{advice}"),
+      ("--girls Ana,Bea,Eva,Jo,EMIL", "--girls", "EMIL{advice}"),  // Emil is listed before her.
+      ("--girls Esme --boys Esme", "--boys", "Esme"),  // She's given the name that she had.
+      ("--girls Nora,Nora", "--girls", "Nora{advice}"),
       ("--girls Ana,Bea,Eva,Jo,Mia,Al --boys Al,Al", "--boys", "Al"),
       ("--girls Zoé,Zoe\u{301}", "--girls", "\"Zoé\""),
     )
     expect run_command("-l easy -s 7 {options} -o sheet.svg -k key.svg -r pairs.txt")
       == CommandResult {
         exit_code: 2,
-        stderr: "family-tree: {option}: two people in this puzzle would be called {name}\n",
+        stderr: "family-tree: {option}: two people in this puzzle would be called {ending}\n",
       }
 
     for file in ["sheet.svg", "key.svg", "pairs.txt"] { expect read_file("{file}") is none }
@@ -378,9 +385,12 @@ test "names that differ only in capitals or accents are refused" with scenarios 
     (options, named) = each(
       (
         "--language es --girls Sofía",
-        "--girls: two people in this puzzle would be called \"Sofía\"",
+        "--girls: two people in this puzzle would be called \"Sofía\"{advice}",
       ),
-      ("--level easy --girls RUTH", "--girls: two people in this puzzle would be called RUTH"),
+      (
+        "--level easy --girls RUTH",
+        "--girls: two people in this puzzle would be called RUTH{advice}",
+      ),
       (
         "--level easy --girls Noël,Ana --boys NOEL",
         "--boys: two people in this puzzle would be called NOEL",

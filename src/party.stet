@@ -40,6 +40,12 @@ pub fn Party.renamed(self, own: OwnNames) -> Party {
   Party { ..self, guests, has_own_names: not own.is_empty() }
 }
 
+// Whether the teacher's names run out before they reach this guest.
+pub fn Party.keeps_name(self, own: OwnNames, guest: Int) -> Bool {
+  sex = @guests[guest].sex
+  @guests[..guest].count(earlier => earlier.sex == sex) >= own.of(sex).size
+}
+
 // Returns the other guests who have this one's name.
 pub fn Party.namesakes(self, guest: Int) -> List<Int> {
   claim every other in 0..@guests.size {

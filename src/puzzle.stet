@@ -48,7 +48,10 @@ pub fn Puzzle.solved(take party: Party, take remarks: List<Remark>, solver: Solv
 }
 
 // `guest` has one of the teacher's names, and so would someone else.
-pub data SharedName { guest: Guest }
+pub data SharedName {
+  guest: Guest,
+  is_kept: Bool = false,  // whether it's someone who keeps the program's name
+}
 
 // Returns the same puzzle, with a teacher's names in it. It fails if two guests would have the same
 // name, since a pupil couldn't tell which of them a remark means.
@@ -74,8 +77,10 @@ pub fn Puzzle.renamed(self, own: OwnNames) -> Puzzle {
       }
     }
 
-    is_shared = not renamed.namesakes(at).is_empty()
-    if is_shared and own.of(guest.sex).has(guest.name) { fail SharedName { guest } }
+    namesakes = renamed.namesakes(at)
+    if not namesakes.is_empty() and not @party.keeps_name(own, at) {
+      fail SharedName { guest, is_kept: namesakes.any(other => @party.keeps_name(own, other)) }
+    }
   }
 
   Puzzle { ..self, party: renamed }
