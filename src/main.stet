@@ -8,8 +8,8 @@ import ./language { Language }
 import ./maker { Level, Recipe }
 import ./names { NotAName, OwnNames }
 import ./page { Paper }
-import ./party { Guest }
-import ./puzzle { Puzzle, SharedName }
+import ./party { Guest, SharedName }
+import ./puzzle { Puzzle }
 import ./relations
 import ./sheet
 
@@ -85,6 +85,9 @@ fn make_puzzle(options: Options, own: OwnNames) -> (Recipe, Puzzle) {
   // a hundred.
   loop {
     recipe = options.recipe(u32(Random.below(random_seeds)))
+
+    // This passes over most seeds that won't do, without the slow work of choosing their remarks.
+    if maker.first_party(recipe)?.clash(own) is not none { continue }
     puzzle = maker.make(recipe).renamed(own) catch _ { continue }
     return (recipe, puzzle)
   }

@@ -40,15 +40,17 @@ pub fn make(recipe: Recipe) -> Puzzle {
   }
 }
 
+// Returns the party that `make` tries first, which is its puzzle's unless that attempt fails.
+pub fn first_party(recipe: Recipe) -> Party? {
+  var rng = random.new(recipe.seed)
+  gather(edit rng, recipe).map(((party, _)) => party)
+}
+
 // Returns none if this family didn't give a good puzzle.
 fn attempt(edit rng: Rng, recipe: Recipe) -> Puzzle? {
   claim if result is some(puzzle) { promises.are_kept(recipe, puzzle) }
 
-  fewest = recipe.level.people + 4 * (recipe.generations - 3)
-  family = grow.family(edit rng, recipe.generations, fewest, fewest + 2)
-  if layout.columns(family) > tree.most_columns { return none }
-  (party, guest_at) = invite(edit rng, family)
-
+  (party, guest_at) = try gather(edit rng, recipe)
   solver = recipe.level.solver
   var choices = true_remarks(party, guest_at, recipe.level)
   rng.shuffle(edit choices)
@@ -68,6 +70,16 @@ fn attempt(edit rng: Rng, recipe: Recipe) -> Puzzle? {
 
   remarks.sort_by(remark => remark.is_added_clue())
   Puzzle.solved(party, remarks, solver) else panic("true remarks that fill the board make a puzzle")
+}
+
+// Grows a family and invites it. Returns none if it's too wide for the page.
+fn gather(edit rng: Rng, recipe: Recipe) -> (Party, List<Int>)? {
+  claim if result is some((party, _)) { promises.has_right_family(recipe, party.kinship.family) }
+
+  fewest = recipe.level.people + 4 * (recipe.generations - 3)
+  family = grow.family(edit rng, recipe.generations, fewest, fewest + 2)
+  if layout.columns(family) > tree.most_columns { return none }
+  invite(edit rng, family)
 }
 
 // Names everyone. Returns the party, in alphabetical order, and the guest who is in each place.

@@ -111,3 +111,12 @@ test "a seed keeps its puzzle" {
   ]
   expect puzzle.answer == [4, 5, 10, 3, 0, 8, 9, 7, 11, 6, 1, 2]
 }
+
+// The search for a seed that suits a teacher's names is only quick if this holds.
+test "the first party is often the puzzle's" {
+  (generations, level) = (each(3, 4), each(Level.all))
+  expect any seed in 0..10 {
+    recipe = Recipe { seed: u32(seed), generations, level }
+    first_party(recipe) == make(recipe).party
+  }
+}

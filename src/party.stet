@@ -40,14 +40,44 @@ pub fn Party.renamed(self, own: OwnNames) -> Party {
   Party { ..self, guests, has_own_names: not own.is_empty() }
 }
 
+// `guest` has one of the teacher's names, and so would someone else.
+pub data SharedName {
+  guest: Guest,
+  is_kept: Bool = false,  // whether it's someone who keeps the program's name
+}
+
+// Returns the first of the teacher's names that two guests would share.
+pub fn Party.clash(self, own: OwnNames) -> SharedName? {
+  claim if result is none and @names_differ() { @renamed(own).names_differ() }
+  claim if result is not none { not @renamed(own).names_differ() }
+
+  renamed = @renamed(own)
+  for at, guest in renamed.guests {
+    invariant every done in 0..at {
+      every other in 0..renamed.guests.size {
+        other == done
+          or renamed.guests[done].name == @guests[done].name
+          or not names.are_same(renamed.guests[done].name, renamed.guests[other].name)
+      }
+    }
+
+    namesakes = renamed.namesakes(at)
+    if not namesakes.is_empty() and not @keeps_name(own, at) {
+      return SharedName { guest, is_kept: namesakes.any(other => @keeps_name(own, other)) }
+    }
+  }
+
+  none
+}
+
 // Whether the teacher's names run out before they reach this guest.
-pub fn Party.keeps_name(self, own: OwnNames, guest: Int) -> Bool {
+fn Party.keeps_name(self, own: OwnNames, guest: Int) -> Bool {
   sex = @guests[guest].sex
   @guests[..guest].count(earlier => earlier.sex == sex) >= own.of(sex).size
 }
 
 // Returns the other guests who have this one's name.
-pub fn Party.namesakes(self, guest: Int) -> List<Int> {
+fn Party.namesakes(self, guest: Int) -> List<Int> {
   claim every other in 0..@guests.size {
     result.has(other)
       == (other != guest and names.are_same(@guests[guest].name, @guests[other].name))

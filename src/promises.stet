@@ -1,19 +1,24 @@
 // What README.md and NOTES.md promise of every puzzle. Only claims use this. Its numbers and words
 // are copied from those pages, and not from the maker, so that the maker can't drift from them.
+import ./family { Family }
 import ./maker { Level, Recipe }
 import ./party { Remark }
 import ./puzzle { Puzzle }
 import ./words { Word }
 
 pub spec fn are_kept(recipe: Recipe, puzzle: Puzzle) -> Bool {
-  places = puzzle.party.kinship.family.places
-  has_right_size(recipe, places.size)
-    and (every place in places { place.generation < recipe.generations })
-    and (any place in places { place.generation == recipe.generations - 1 })
+  has_right_family(recipe, puzzle.party.kinship.family)
     and puzzle.remarks.size <= 18
     and puzzle.remarks.count(remark => remark.phrase.via is not none) >= 2
     and (any remark in puzzle.remarks { remark.subject == puzzle.party.baby })
     and (every remark in puzzle.remarks { suits(recipe.level, remark) })
+}
+
+pub spec fn has_right_family(recipe: Recipe, family: Family) -> Bool {
+  places = family.places
+  has_right_size(recipe, places.size)
+    and (every place in places { place.generation < recipe.generations })
+    and (any place in places { place.generation == recipe.generations - 1 })
 }
 
 spec fn has_right_size(recipe: Recipe, people: Int) -> Bool {

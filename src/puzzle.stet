@@ -4,7 +4,7 @@ import ./board { Board, Solver, Step }
 import ./language { Language }
 import ./meaning
 import ./names { OwnNames }
-import ./party { Guest, Party, Remark }
+import ./party { Party, Remark }
 import ./words { Phrase }
 
 pub type Puzzle {
@@ -47,12 +47,6 @@ pub fn Puzzle.solved(take party: Party, take remarks: List<Remark>, solver: Solv
   Puzzle { party, remarks, steps, answer }
 }
 
-// `guest` has one of the teacher's names, and so would someone else.
-pub data SharedName {
-  guest: Guest,
-  is_kept: Bool = false,  // whether it's someone who keeps the program's name
-}
-
 // Returns the same puzzle, with a teacher's names in it. It fails if two guests would have the same
 // name, since a pupil couldn't tell which of them a remark means.
 pub fn Puzzle.renamed(self, own: OwnNames) -> Puzzle {
@@ -67,23 +61,8 @@ pub fn Puzzle.renamed(self, own: OwnNames) -> Puzzle {
   claim if succeeds and @party.names_differ() { result.party.names_differ() }
   claim if fails { not @party.renamed(own).names_differ() }
 
-  renamed = @party.renamed(own)
-  for at, guest in renamed.guests {
-    invariant every done in 0..at {
-      every other in 0..renamed.guests.size {
-        other == done
-          or renamed.guests[done].name == @party.guests[done].name
-          or not names.are_same(renamed.guests[done].name, renamed.guests[other].name)
-      }
-    }
-
-    namesakes = renamed.namesakes(at)
-    if not namesakes.is_empty() and not @party.keeps_name(own, at) {
-      fail SharedName { guest, is_kept: namesakes.any(other => @party.keeps_name(own, other)) }
-    }
-  }
-
-  Puzzle { ..self, party: renamed }
+  if @party.clash(own) is some(shared) { fail shared }
+  Puzzle { ..self, party: @party.renamed(own) }
 }
 
 // Returns the same puzzle, with remarks that mean what they will in this language. A cousin with a

@@ -1,4 +1,5 @@
 import ./maker { Recipe }
+import ./party { SharedName }
 import ./samples { cal, fay, one_step, small_answer, small_party, small_remarks }
 
 test "remarks that pin everyone make a puzzle" {
