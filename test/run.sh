@@ -31,3 +31,11 @@ code=0
 "$PROGRAM" --seed 7 --out page.svg --key /dev/stderr 2> page.svg || code=$?
 cmp page.svg sheet.svg
 [ "$code" = 2 ]
+
+# Both pages can be thrown away.
+"$PROGRAM" --seed 7 --out sheet.svg --relations beside.txt
+"$PROGRAM" --seed 7 --out /dev/null --key /dev/null --relations pairs.txt
+cmp pairs.txt beside.txt
+"$PROGRAM" --level easy --seed 7 --out sheet.svg --relations beside.txt
+"$PROGRAM" --level easy --seed 7 --out /dev/null --key /dev/null --relations /dev/stdout > pairs.txt
+cmp pairs.txt beside.txt
