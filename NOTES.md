@@ -78,4 +78,5 @@ None.
 - Outputs are written in the order sheet, key, relations, and replace files that are there. If one
   fails, the earlier ones stay.
 - If two outputs would go to the same file, the first stays and the exit code is 2. That counts a
-  printed sheet, wherever the shell sends it, and any link to the file.
+  printed sheet, wherever the shell sends it, and any link to the file. By the same count, any number
+  may go to /dev/null.

@@ -115,6 +115,9 @@ fn write(file: cli.File?, text: Str, edit used: List<io.Stat>) {
   // A shell's `>` may have sent standard output to a file that an option names too.
   path: Path = file?.path() else "/dev/stdout"
 
+  // Nothing can be lost in /dev/null, so any number of outputs may go there.
+  if io.is_same_file(path, "/dev/null") { return }
+
   // A save puts a new file in the old one's place, but a stream still leads to the old one. So both
   // count as used.
   if io.stat(path) is some(existing) {
