@@ -3,11 +3,13 @@ import ./samples
 import ./tree { letter }
 import ./words { Phrase, Tie }
 
+fn small_key(language: Language) -> List<Text> {
+  puzzle = samples.small_puzzle().translated(language)
+  all(language, puzzle).map(each => "{each.verdict} {each.reasons.join(" ")}")
+}
+
 test "a small puzzle is explained from start to finish" {
-  puzzle =
-    Puzzle.solved(samples.small_party(), samples.small_remarks(), :expert) else panic("stuck")
-  lines = all(:en, puzzle).map(each => "{each.verdict} {each.reasons.join(" ")}")
-  expect lines == [
+  expect small_key(:en) == [
     "Gus goes in H. The sheet names the baby, and marks the baby's place.",
     "Fay goes in E. Remark 1 says Gus is Fay's nephew. Gus is in H, so Fay is in E.",
     "Cal goes in C. Remark 2 says Cal is Fay's brother. Fay is in E, so Cal is in C.",
@@ -75,12 +77,6 @@ test "every guest is explained once, in their own place" (recipe: Recipe) {
     expect own.verdict == "{guest.name} goes in {letter(puzzle.answer[at])}."
     expect not own.reasons.is_empty()
   }
-}
-
-fn small_key(language: Language) -> List<Text> {
-  puzzle =
-    Puzzle.solved(samples.small_party(), samples.small_remarks(), :expert) else panic("stuck")
-  all(language, puzzle.translated(language)).map(each => "{each.verdict} {each.reasons.join(" ")}")
 }
 
 test "a small puzzle is explained in Spanish" {

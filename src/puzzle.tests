@@ -1,10 +1,8 @@
 import ./maker { Recipe }
 import ./party { SharedName }
-import ./samples { cal, fay, one_step, small_answer, small_party, small_remarks }
+import ./samples { cal, fay, one_step, small_answer, small_party, small_puzzle, small_remarks }
 
-test "remarks that pin everyone make a puzzle" {
-  expect Puzzle.solved(small_party(), small_remarks(), :expert)?.answer == small_answer
-}
+test "remarks that pin everyone make a puzzle" { expect small_puzzle().answer == small_answer }
 
 test "remarks that leave a choice make no puzzle" {
   expect Puzzle.solved(small_party(), small_remarks()[..3], :expert) is none
@@ -35,10 +33,6 @@ test "a translation has the same remarks, all true, with a sex for every word" (
       == english.remarks.map(remark => (remark.people(), remark.phrase.text()))
     expect puzzle.remarks.all(remark => remark.phrase.words().all(word => word.sex is not none))
   }
-}
-
-fn small_puzzle() -> Puzzle {
-  Puzzle.solved(small_party(), small_remarks(), :expert) else panic("stuck")
 }
 
 fn names_after(own: OwnNames) -> Text {

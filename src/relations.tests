@@ -10,9 +10,7 @@ expect said(3, 5) == "sister-in-law's husband"
 expect said(8, 11) == "wife's cousin's wife"
 
 test "every pair is listed, both ways round" {
-  puzzle =
-    Puzzle.solved(samples.small_party(), samples.small_remarks(), :expert) else panic("stuck")
-  lines = list(:en, puzzle).lines().filter(line => not line.is_empty())
+  lines = list(:en, samples.small_puzzle()).lines().filter(line => not line.is_empty())
   expect lines.size == 8 * 7
   expect lines.has("Fay is Ann's sister-in-law.") and lines.has("Gus is Hal's grandson.")
 }

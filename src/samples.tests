@@ -2,6 +2,7 @@
 import ./family { Family, Sex }
 import ./kinship { Kinship }
 import ./party { Guest, Party, Remark }
+import ./puzzle { Puzzle }
 import ./words { Phrase, Tie }
 
 //            0F = 1M
@@ -67,3 +68,7 @@ pub fn small_remarks() -> List<Remark> {
 }
 
 pub fn one_step(tie: Tie, sex: Sex) -> Phrase { Phrase { word: tie.word_for(sex) } }
+
+pub fn small_puzzle() -> Puzzle {
+  Puzzle.solved(small_party(), small_remarks(), :expert) else panic("the remarks pin everyone")
+}
