@@ -6,9 +6,8 @@ import ./grow { Generations }
 import ./key
 import ./language { Language }
 import ./maker { Level, Recipe }
-import ./names { NotAName, OwnNames }
+import ./own_names { NotAName, OwnNames, SharedName }
 import ./page { Paper }
-import ./party { Guest, SharedName }
 import ./puzzle { Puzzle }
 import ./relations
 import ./sheet
@@ -49,13 +48,13 @@ table option_for(sex: Sex) -> LogLine {
 }
 
 fn refusal(shared: SharedName) -> LogLine {
-  Guest { name, sex } = shared.guest
-  clash: LogLine = "{option_for(sex)}: two people in this puzzle would be called {name}"
+  clash: LogLine =
+    "{option_for(shared.sex)}: two people in this puzzle would be called {shared.name}"
   if shared.is_kept { "{clash} (give more names or try another seed)" } else { clash }
 }
 
 fn names_in(lists: [cli.AnyText], sex: Sex) -> List<Text> {
-  lists.flat_map(typed => names.parse(sex, typed.text()))
+  lists.flat_map(typed => own_names.parse(sex, typed.text()))
 }
 
 fn Options.recipe(self, seed: u32) -> Recipe {
@@ -71,15 +70,15 @@ fn make_puzzle(options: Options, own: OwnNames) -> (Recipe, Puzzle) {
     recipe.generations == options.generations
       and recipe.level == options.level
       and (options.seed is none or options.seed == recipe.seed)
-      and identical(puzzle, maker.make(recipe).renamed(own))
+      and identical(puzzle, own.rename(maker.make(recipe)))
   }
 
   if options.seed is some(seed) {
     recipe = options.recipe(seed)
-    return (recipe, maker.make(recipe).renamed(own))
+    return (recipe, own.rename(maker.make(recipe)))
   }
 
-  if own.first_repeat() is some((sex, name)) { fail SharedName { guest: Guest { name, sex } } }
+  if own.first_repeat() is some(repeated) { fail repeated }
 
   // Any limit on the tries would let luck refuse the names. The worst lists suit about one seed in
   // a hundred.
@@ -87,8 +86,8 @@ fn make_puzzle(options: Options, own: OwnNames) -> (Recipe, Puzzle) {
     recipe = options.recipe(u32(Random.below(random_seeds)))
 
     // This passes over most seeds that won't do, without the slow work of choosing their remarks.
-    if maker.first_party(recipe)?.clash(own) is not none { continue }
-    puzzle = maker.make(recipe).renamed(own) catch _ { continue }
+    if maker.first_party(recipe) is some(party) and own.clash_in(party) is not none { continue }
+    puzzle = own.rename(maker.make(recipe)) catch _ { continue }
     return (recipe, puzzle)
   }
 }

@@ -2,7 +2,6 @@
 import ./family { Sex }
 import ./kinship { Kinship }
 import ./meaning
-import ./names { OwnNames }
 import ./words { Phrase }
 
 // A guest is known by their index, which says nothing about their place.
@@ -21,93 +20,6 @@ pub data Party {
 pub data Remark { speaker: Int, subject: Int, phrase: Phrase }
 
 pub fn Party.size(self) -> Size { @guests.size }
-
-// Gives the teacher's names to the first guests of each sex. Nobody moves.
-pub fn Party.renamed(self, own: OwnNames) -> Party {
-  claim @differs_only_in_names(result)
-  claim every at, guest in @guests {
-    given = if guest.sex == :female { own.girls } else { own.boys }
-    position = @guests[..at].count(earlier => earlier.sex == guest.sex)
-    result.guests[at].name == if position < given.size { given[position] } else { guest.name }
-  }
-
-  guests = List.filled_by(@guests.size, at => {
-    Guest { name, sex } = @guests[at]
-    earlier = @guests[..at].count(guest => guest.sex == sex)
-    Guest { name: own.of(sex).get(earlier) else name, sex }
-  })
-
-  Party { ..self, guests, has_own_names: not own.is_empty() }
-}
-
-// `guest` has one of the teacher's names, and so would someone else.
-pub data SharedName {
-  guest: Guest,
-  is_kept: Bool = false,  // whether it's someone who keeps the program's name
-}
-
-// Returns the first of the teacher's names that two guests would share.
-pub fn Party.clash(self, own: OwnNames) -> SharedName? {
-  claim if result is none and @names_differ() { @renamed(own).names_differ() }
-  claim if result is not none { not @renamed(own).names_differ() }
-
-  renamed = @renamed(own)
-  for at, guest in renamed.guests {
-    invariant every done in 0..at {
-      every other in 0..renamed.guests.size {
-        other == done
-          or renamed.guests[done].name == @guests[done].name
-          or not names.are_same(renamed.guests[done].name, renamed.guests[other].name)
-      }
-    }
-
-    namesakes = renamed.namesakes(at)
-    if not namesakes.is_empty() and not @keeps_name(own, at) {
-      return SharedName { guest, is_kept: namesakes.any(other => @keeps_name(own, other)) }
-    }
-  }
-
-  none
-}
-
-// Whether the teacher's names run out before they reach this guest.
-fn Party.keeps_name(self, own: OwnNames, guest: Int) -> Bool {
-  sex = @guests[guest].sex
-  @guests[..guest].count(earlier => earlier.sex == sex) >= own.of(sex).size
-}
-
-// Returns the other guests who have this one's name.
-fn Party.namesakes(self, guest: Int) -> List<Int> {
-  claim every other in 0..@guests.size {
-    result.has(other)
-      == (other != guest and names.are_same(@guests[guest].name, @guests[other].name))
-  }
-
-  claim every other in result { 0 <= other < @guests.size }
-
-  var found = List<Int>()
-  for at, other in @guests {
-    if at != guest and names.are_same(@guests[guest].name, other.name) { found.push(at) }
-  }
-
-  found
-}
-
-pub spec fn Party.differs_only_in_names(self, other: Party) -> Bool {
-  other.kinship == @kinship
-    and other.baby == @baby
-    and other.cradle == @cradle
-    and other.guests.size == @guests.size
-    and every at, guest in @guests { other.guests[at].sex == guest.sex }
-}
-
-pub spec fn Party.names_differ(self) -> Bool {
-  every a in 0..@guests.size {
-    every b in 0..@guests.size {
-      a == b or not names.are_same(@guests[a].name, @guests[b].name)
-    }
-  }
-}
 
 pub fn Remark.people(self) -> [Int; 2] { [@speaker, @subject] }
 

@@ -3,7 +3,6 @@
 import ./board { Board, Solver, Step }
 import ./language { Language }
 import ./meaning
-import ./names { OwnNames }
 import ./party { Party, Remark }
 import ./words { Phrase }
 
@@ -47,22 +46,19 @@ pub fn Puzzle.solved(take party: Party, take remarks: List<Remark>, solver: Solv
   Puzzle { party, remarks, steps, answer }
 }
 
-// Returns the same puzzle, with a teacher's names in it. It fails if two guests would have the same
-// name, since a pupil couldn't tell which of them a remark means.
-pub fn Puzzle.renamed(self, own: OwnNames) -> Puzzle {
-  claim if succeeds {
-    result.party == @party.renamed(own)
-      and @party.differs_only_in_names(result.party)
-      and result.remarks == @remarks
-      and result.steps == @steps
-      and result.answer == @answer
-  }
+// Returns the same puzzle, for guests who have other names.
+pub fn Puzzle.with_party(self, party: Party) -> Puzzle {
+  proved require differ_only_in_names(@party, party)
 
-  claim if succeeds and @party.names_differ() { result.party.names_differ() }
-  claim if fails { not @party.renamed(own).names_differ() }
+  Puzzle { ..self, party }
+}
 
-  if @party.clash(own) is some(shared) { fail shared }
-  Puzzle { ..self, party: @party.renamed(own) }
+pub spec fn differ_only_in_names(party: Party, other: Party) -> Bool {
+  other.kinship == party.kinship
+    and other.baby == party.baby
+    and other.cradle == party.cradle
+    and other.guests.size == party.guests.size
+    and every at, guest in party.guests { other.guests[at].sex == guest.sex }
 }
 
 // Returns the same puzzle, with remarks that mean what they will in this language. A cousin with a

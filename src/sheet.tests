@@ -1,4 +1,5 @@
-import ./names { OwnNames }
+import ./names
+import ./own_names { OwnNames }
 import ./samples
 import ./words { Phrase, Word }
 
@@ -61,7 +62,7 @@ test "any phrase about the longest name stays in its bubble, clear of the number
 
   // A teacher's name may have a line to itself, or leave just enough room to fill the first one.
   if each(none, "ÆÆÆÆÆÆÆÆÆÆ", "Montgomery") is some(name) {
-    party = party.renamed(OwnNames { boys: ["Cal", name] })
+    party = OwnNames { boys: ["Cal", name] }.given_to(party)
   }
 
   language = each(Language.all)

@@ -1,3 +1,6 @@
+import ./names
+import ./samples
+
 test "names are kept as they were typed, and in that order" {
   expect parse(:male, "Raúl,al,ÍÑIGO,Maximilian,al") == ["Raúl", "al", "ÍÑIGO", "Maximilian", "al"]
 }
@@ -70,6 +73,30 @@ test "any other difference makes a different name" {
 }
 
 test "no two of the program's names are the same" {
-  all = female + male
+  all = names.of(:female) + names.of(:male)
   for name in all { expect all.count(other => are_same(name, other)) == 1 }
+}
+
+fn names_after(own: OwnNames) -> Text {
+  own.rename(samples.small_puzzle()).party.guests.map(guest => guest.name).join(" ")
+}
+
+test "a teacher's names replace the first of each sex, and aren't sorted" {
+  expect names_after(OwnNames {}) == "Ann Bea Cal Dot Eve Fay Gus Hal"
+  expect names_after(OwnNames { girls: ["Zoe", "Jo", "Mia"] }) == "Zoe Jo Cal Mia Eve Fay Gus Hal"
+  expect names_after(OwnNames { girls: ["Zoe"], boys: ["Tom", "Al", "Ed", "Unused"] })
+    == "Zoe Bea Tom Dot Eve Fay Al Ed"
+}
+
+test "a name may be repeated or already in the puzzle, if only one person ends up with it" {
+  expect names_after(OwnNames { girls: ["Ann"] }) == "Ann Bea Cal Dot Eve Fay Gus Hal"
+  expect names_after(OwnNames { girls: ["Cal", "Ann"], boys: ["Bea"] })
+    == "Cal Ann Bea Dot Eve Fay Gus Hal"
+  expect names_after(OwnNames { boys: ["Al", "Ali", "Ed", "Al", "ÁL", "Fay"] })
+    == "Ann Bea Al Dot Eve Fay Ali Ed"
+}
+
+test "two people can't have names that differ only in capitals or accents" {
+  boys: List<Text> = each(["Al", "AL"], ["Al", "Ed", "Ál"], ["FAY"], ["Ève"], ["Cæsar", "Caesar"])
+  expect OwnNames { boys }.rename(samples.small_puzzle()) fails SharedName { .. }
 }
