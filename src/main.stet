@@ -5,10 +5,9 @@ import ./family { Sex }
 import ./grow { Generations }
 import ./key
 import ./language { Language }
-import ./maker { Level, Recipe }
+import ./maker { Level }
 import ./own_names { NotAName, OwnNames, SharedName }
 import ./page { Paper }
-import ./puzzle { Puzzle }
 import ./relations
 import ./sheet
 
@@ -39,9 +38,6 @@ Options is cli.Cli {
   relations as "-r --relations"
 }
 
-// A random seed is short enough to copy from a printed sheet.
-const random_seeds = 1_000_000
-
 table option_for(sex: Sex) -> LogLine {
   :female => "--girls"
   :male   => "--boys"
@@ -57,44 +53,9 @@ fn names_in(lists: [cli.AnyText], sex: Sex) -> List<Text> {
   lists.flat_map(typed => own_names.parse(sex, typed.text()))
 }
 
-fn Options.recipe(self, seed: u32) -> Recipe {
-  Recipe { seed, generations: @generations, level: @level }
-}
-
-// Makes a puzzle with the teacher's names in it. Returns it with the recipe that makes it again.
-fn make_puzzle(options: Options, own: OwnNames) -> (Recipe, Puzzle) {
-  // Without a seed, the names alone decide whether they're accepted.
-  claim if options.seed is none { succeeds == own.all_differ() }
-  claim if succeeds {
-    (recipe, puzzle) = result
-    recipe.generations == options.generations
-      and recipe.level == options.level
-      and (options.seed is none or options.seed == recipe.seed)
-      and identical(puzzle, own.rename(maker.make(recipe)))
-  }
-
-  if options.seed is some(seed) {
-    recipe = options.recipe(seed)
-    return (recipe, own.rename(maker.make(recipe)))
-  }
-
-  if own.first_repeat() is some(repeated) { fail repeated }
-
-  // Any limit on the tries would let luck refuse the names. The worst lists suit about one seed in
-  // a hundred.
-  loop {
-    recipe = options.recipe(u32(Random.below(random_seeds)))
-
-    // This passes over most seeds that won't do, without the slow work of choosing their remarks.
-    if maker.first_party(recipe) is some(party) and own.clash_in(party) is not none { continue }
-    puzzle = own.rename(maker.make(recipe)) catch _ { continue }
-    return (recipe, puzzle)
-  }
-}
-
 fn run(options: Options) {
   own = OwnNames { girls: names_in(options.girls, :female), boys: names_in(options.boys, :male) }
-  (recipe, english) = make_puzzle(options, own)
+  (recipe, english) = own_names.make_puzzle(own, options.generations, options.level, options.seed)
   (paper, language) = (options.paper, options.language)
   puzzle = english.translated(language)
   var used = List<io.Stat>()

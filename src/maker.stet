@@ -27,6 +27,13 @@ pub data Recipe { seed: u32, generations: Generations, level: Level }
 
 pub fn Recipe.text(self) -> Text { "{@generations} generations · {@level.name} · seed {@seed}" }
 
+// A random seed is short enough to copy from a printed sheet.
+const random_seeds = 1_000_000
+
+pub fn Recipe.at_random(generations: Generations, level: Level) -> Recipe {
+  Recipe { seed: u32(Random.below(random_seeds)), generations, level }
+}
+
 const fewest_two_step_remarks = 2
 const most_remarks_per_guest = 3
 const most_remarks = 18  // More would crowd the page.
@@ -40,7 +47,8 @@ pub fn make(recipe: Recipe) -> Puzzle {
   }
 }
 
-// Returns the party that `make` tries first, which is its puzzle's unless that attempt fails.
+// Returns the party that `make` tries first, which is its puzzle's unless that attempt fails. It's
+// none if the first family is too wide for the page, and `make` would go on to grow another.
 pub fn first_party(recipe: Recipe) -> Party? {
   var rng = random.new(recipe.seed)
   gather(edit rng, recipe).map(((party, _)) => party)

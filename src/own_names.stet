@@ -1,8 +1,10 @@
-// A teacher's own names: reading them, giving them to a puzzle's guests, and refusing those that
-// two guests would share.
+// A teacher's own names: reading them, giving them to a puzzle's guests, refusing those that two
+// guests would share, and finding a seed that suits them.
 import text_search
 import unicode
 import ./family { Sex }
+import ./grow { Generations }
+import ./maker { Level, Recipe }
 import ./party { Guest, Party }
 import ./puzzle { Puzzle }
 
@@ -50,7 +52,7 @@ fn plain(name: Str) -> Text { text_search.fold(name) }
 fn are_same(first: Str, second: Str) -> Bool { plain(first) == plain(second) }
 
 // Whether no name is given twice, in one list or across both.
-pub spec fn OwnNames.all_differ(self) -> Bool {
+spec fn OwnNames.all_differ(self) -> Bool {
   all = @girls + @boys
   every later in 0..all.size {
     every earlier in 0..later { plain(all[earlier]) != plain(all[later]) }
@@ -58,7 +60,7 @@ pub spec fn OwnNames.all_differ(self) -> Bool {
 }
 
 // Returns the first name that's the same as an earlier one. The girls come first.
-pub fn OwnNames.first_repeat(self) -> SharedName? {
+fn OwnNames.first_repeat(self) -> SharedName? {
   claim (result is none) == @all_differ()
 
   all = @girls + @boys
@@ -110,7 +112,7 @@ spec fn names_differ(party: Party) -> Bool {
 }
 
 // Returns the first of the names that two guests would share.
-pub fn OwnNames.clash_in(self, party: Party) -> SharedName? {
+fn OwnNames.clash_in(self, party: Party) -> SharedName? {
   claim if result is none and names_differ(party) { names_differ(@given_to(party)) }
   claim if result is not none { not names_differ(@given_to(party)) }
 
@@ -153,7 +155,7 @@ fn namesakes(guests: [Guest], guest: Int) -> List<Int> {
 
 // Returns the same puzzle, with these names in it. It fails if two guests would have the same name,
 // since a pupil couldn't tell which of them a remark means.
-pub fn OwnNames.rename(self, original: Puzzle) -> Puzzle {
+fn OwnNames.rename(self, original: Puzzle) -> Puzzle {
   claim if succeeds {
     result.party == @given_to(original.party)
       and puzzle.differ_only_in_names(original.party, result.party)
@@ -167,4 +169,46 @@ pub fn OwnNames.rename(self, original: Puzzle) -> Puzzle {
 
   if @clash_in(original.party) is some(shared) { fail shared }
   original.with_party(@given_to(original.party))
+}
+
+// Makes a puzzle with the names in it, from the seed or else from a random one that suits them.
+// Returns it with the recipe that makes it again.
+pub fn make_puzzle(
+  own: OwnNames,
+  generations: Generations,
+  level: Level,
+  seed: u32?,
+) -> (Recipe, Puzzle) {
+  // Without a seed, the names alone decide whether they're accepted.
+  claim if seed is none { succeeds == own.all_differ() }
+  claim if succeeds {
+    (recipe, made) = result
+    recipe.generations == generations
+      and recipe.level == level
+      and (seed is none or seed == recipe.seed)
+      and identical(made, own.rename(maker.make(recipe)))
+  }
+
+  if seed is some(chosen) {
+    recipe = Recipe { seed: chosen, generations, level }
+    return (recipe, own.rename(maker.make(recipe)))
+  }
+
+  if own.first_repeat() is some(repeated) { fail repeated }
+
+  // Any limit on the tries would let luck refuse the names. The worst lists suit about one seed in
+  // a hundred.
+  loop {
+    recipe = Recipe.at_random(generations, level)
+    if own.is_likely_to_clash(recipe) { continue }
+    made = own.rename(maker.make(recipe)) catch _ { continue }
+    return (recipe, made)
+  }
+}
+
+// Spots most seeds that won't do, without the slow work of choosing their remarks. A seed with no
+// first party may still make a good puzzle, so only making it will tell.
+fn OwnNames.is_likely_to_clash(self, recipe: Recipe) -> Bool {
+  party = maker.first_party(recipe) else return false
+  @clash_in(party) is not none
 }
