@@ -1,22 +1,17 @@
 // The top of a page: bunting, a title, and the options that make this puzzle again.
 import markup
-import ./language { Language }
-import ./maker { Recipe }
+import ./edition { Edition }
 import ./page { Block }
 
 const flag_colors: List<Text> = ["#e8839b", "#f6c85f", "#7cc7b8", "#8fb3e8"]
 const flags_per_string = 8
 const flag_spacing = 30
 
-pub fn draw(language: Language, title: Str, recipe: Recipe, has_own_names: Bool) -> Block {
-  // These stay in English, since they're what has to be typed.
-  var options = recipe.text()
-  if language != :en { options.add(" · {language.name}") }
-  if has_own_names { options.add(" · own names") }
+pub fn draw(title: Str, edition: Edition) -> Block {
   body: Html = """
     {bunting()}
     <text y='60' font-size='28' font-weight='bold' font-family='Georgia, "Liberation Serif", serif'>{title}</text>
-    <text x='{page.width}' y='60' text-anchor='end' font-size='11' fill='{page.faint_ink}'>{options}</text>
+    <text x='{page.width}' y='60' text-anchor='end' font-size='11' fill='{page.faint_ink}'>{edition.seed_line()}</text>
 
     """
   Block { height: 66, body }

@@ -1,10 +1,10 @@
 // The teacher's page: the tree with its names filled in, and the reason for each.
 import markup
+import ./edition { Edition }
 import ./explain { Explanation }
 import ./heading
 import ./language { Language }
-import ./maker { Recipe }
-import ./page { Block, Paper }
+import ./page { Block }
 import ./puzzle { Puzzle }
 import ./tree
 
@@ -17,12 +17,13 @@ table title(language: Language) -> Str {
 const text_size = 12
 const indent = 26
 
-pub fn draw(paper: Paper, language: Language, recipe: Recipe, puzzle: Puzzle) -> Text {
+pub fn draw(edition: Edition, puzzle: Puzzle) -> Text {
+  language = edition.language
   var steps = List<Block>()
   for at, explanation in explain.all(language, puzzle) { steps.push(step(at + 1, explanation)) }
 
-  page.document(paper, title(language), [
-    heading.draw(language, title(language), recipe, puzzle.party.has_own_names),
+  page.document(edition.paper, title(language), [
+    heading.draw(title(language), edition),
     tree.draw(language, puzzle.party, (place, room) => name_in(puzzle, place, room)),
     page.two_columns(steps, 9),
   ])

@@ -1,6 +1,7 @@
 // The command: reads the options, makes a puzzle, and prints or saves it.
 import cli
 import io
+import ./edition { Edition }
 import ./family { Sex }
 import ./grow { Generations }
 import ./key
@@ -56,14 +57,13 @@ fn names_in(lists: [cli.AnyText], sex: Sex) -> List<Text> {
 fn run(options: Options) {
   own = OwnNames { girls: names_in(options.girls, :female), boys: names_in(options.boys, :male) }
   (recipe, english) = own_names.make_puzzle(own, options.generations, options.level, options.seed)
-  (paper, language) = (options.paper, options.language)
+  language = options.language
   puzzle = english.translated(language)
-  var used = List<io.Stat>()
-  write(options.out, sheet.draw(paper, language, recipe, puzzle.party, puzzle.remarks), edit used)
-  if options.key is some(file) {
-    write(file, key.draw(paper, language, recipe, puzzle), edit used)
-  }
+  edition = Edition { recipe, language, paper: options.paper, has_own_names: not own.is_empty() }
 
+  var used = List<io.Stat>()
+  write(options.out, sheet.draw(edition, puzzle.party, puzzle.remarks), edit used)
+  if options.key is some(file) { write(file, key.draw(edition, puzzle), edit used) }
   if options.relations is some(file) { write(file, relations.list(language, puzzle), edit used) }
 }
 

@@ -87,7 +87,7 @@ fn OwnNames.name_for(self, party: Party, guest: Int) -> Text? {
 }
 
 // Returns the party with these names in it, whether or not they clash. Nobody moves.
-pub fn OwnNames.given_to(self, party: Party) -> Party {
+fn OwnNames.given_to(self, party: Party) -> Party {
   claim puzzle.differ_only_in_names(party, result)
   claim every at, guest in party.guests {
     given = if guest.sex == :female { @girls } else { @boys }
@@ -100,7 +100,7 @@ pub fn OwnNames.given_to(self, party: Party) -> Party {
     Guest { name: @name_for(party, at) else name, sex }
   })
 
-  Party { ..party, guests, has_own_names: not @is_empty() }
+  Party { ..party, guests }
 }
 
 spec fn names_differ(party: Party) -> Bool {

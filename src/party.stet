@@ -8,13 +8,7 @@ import ./words { Phrase }
 pub data Guest { name: Text, sex: Sex }
 
 // `baby` is a guest, and `cradle` is the place that's marked for them.
-pub data Party {
-  kinship: Kinship,
-  guests: List<Guest>,
-  baby: Int,
-  cradle: Int,
-  has_own_names: Bool = false,  // whether a teacher gave any of the names
-}
+pub data Party { kinship: Kinship, guests: List<Guest>, baby: Int, cradle: Int }
 
 // The speaker says "SUBJECT is my PHRASE".
 pub data Remark { speaker: Int, subject: Int, phrase: Phrase }

@@ -1,12 +1,12 @@
 // The pupil's page: the empty tree, the names, the speech bubbles and the definitions. It's drawn
 // from the party and the remarks alone, and never sees the answer.
 import markup
+import ./edition { Edition }
 import ./family { Sex }
 import ./glossary
 import ./heading
 import ./language { Language }
-import ./maker { Recipe }
-import ./page { Block, Paper }
+import ./page { Block }
 import ./party { Guest, Party, Remark }
 import ./tree
 import ./words { Tie }
@@ -17,20 +17,14 @@ table title(language: Language) -> Str {
   :fr => "L'arbre généalogique"
 }
 
-pub fn draw(
-  paper: Paper,
-  language: Language,
-  recipe: Recipe,
-  party: Party,
-  remarks: [Remark],
-) -> Text {
-  top = heading.draw(language, title(language), recipe, party.has_own_names)
-  page.document(paper, title(language), [
-    page.stack([top, introduction(language, party)], 6),
+pub fn draw(edition: Edition, party: Party, remarks: [Remark]) -> Text {
+  language = edition.language
+  page.document(edition.paper, title(language), [
+    page.stack([heading.draw(title(language), edition), introduction(language, party)], 6),
     tree.draw(language, party, (_, _) => ""),
-    page.stack(Sex.all.map(sex => name_list(language, party, sex)), 6),
-    bubbles(language, party, remarks),
-    definitions(language, remarks, size: if recipe.generations == 3 { 13 } else { 11 }),
+    page.stack(Sex.all.map(sex => name_list(edition, party, sex)), 6),
+    bubbles(edition, party, remarks),
+    definitions(language, remarks, size: if edition.recipe.generations == 3 { 13 } else { 11 }),
   ])
 }
 
@@ -79,19 +73,29 @@ table list_label(language: Language, sex: Sex) -> Str {
   :fr | :male   => "Hommes et garçons\u{a0}:"
 }
 
-fn name_list(language: Language, party: Party, sex: Sex) -> Block {
-  names = party.guests.filter(guest => guest.sex == sex).map(guest => guest.name)
+const list_indent = 38  // This clears the oval or box that starts a list.
 
-  // G, O and Q are a little wider than their estimates, which adds up along a line in capitals.
-  room = page.width - 38 - if party.has_own_names { 16 } else { 0 }
-  list = page.paragraph(names.join(", "), 14, room, lead: list_label(language, sex))
-  Block { height: list.height, body: "{tree.shape(sex, 15, 9, 28, 16)}{list.at(38, 0)}" }
+// A teacher's names may be in capitals, and G, O and Q are a little wider than their estimates.
+// That adds up along a line, so such a list stops this far short of the margin.
+const allowance_for_capitals = 16
+
+fn list_width(edition: Edition) -> Int {
+  page.width - list_indent - if edition.has_own_names { allowance_for_capitals } else { 0 }
+}
+
+fn name_list(edition: Edition, party: Party, sex: Sex) -> Block {
+  names = party.guests.filter(guest => guest.sex == sex).map(guest => guest.name)
+  label = list_label(edition.language, sex)
+  list = page.paragraph(names.join(", "), 14, list_width(edition), lead: label)
+  Block { height: list.height, body: "{tree.shape(sex, 15, 9, 28, 16)}{list.at(list_indent, 0)}" }
 }
 
 const face_width = 52
 const speaker_room = 58  // A name may be a little wider than its face, and still clear the bubbles.
 const bubble_gap = 10
 const least_bubble_height = 52
+const speech_padding_across = 34  // the room on both sides of a remark, inside its bubble and out
+const speech_padding_down = 14    // the room above and below it, together
 
 table added_clue(language: Language) -> Str {
   :en => "added clue"
@@ -99,19 +103,20 @@ table added_clue(language: Language) -> Str {
   :fr => "indice ajouté"
 }
 
-fn bubbles(language: Language, party: Party, remarks: [Remark]) -> Block {
+fn bubbles(edition: Edition, party: Party, remarks: [Remark]) -> Block {
+  language = edition.language
   per_row = if remarks.size <= 10 { 2 } else { 3 }
   size = if per_row == 2 { 15 } else { 13 }
   width = page.width / per_row
   speeches = remarks.map(remark => {
     sentence = language.remark(called(language, party, remark.subject), remark.phrase)
-    page.paragraph("{sentence}.", size, width - face_width - 34)
+    page.paragraph("{sentence}.", size, width - face_width - speech_padding_across)
   })
 
   var parts = List<Html>(), top = 0
   for first in 0..remarks.size by per_row {
     end = min(first + per_row, remarks.size)
-    height = bubble_height(language, party, speeches[first..end])
+    height = bubble_height(edition, speeches[first..end])
     for at in first..end {
       drawn = bubble(language, party, remarks[at], at + 1, speeches[at], width, height)
       parts.push(drawn.at((at - first) * width, top))
@@ -123,12 +128,14 @@ fn bubbles(language: Language, party: Party, remarks: [Remark]) -> Block {
   Block { height: top - bubble_gap, body: "{parts}" }
 }
 
-// A row grows for a remark of three lines, whose first could run into the number. In English with
-// the program's names that line is short, and the rows keep the height that they've always had.
-fn bubble_height(language: Language, party: Party, row: [Block]) -> Int {
+// A row grows for a remark of three lines, since a long first line would run into the number. An
+// English one with the program's names is too short for that, so those sheets save the room.
+fn rows_may_grow(edition: Edition) -> Bool { edition.language != :en or edition.has_own_names }
+
+fn bubble_height(edition: Edition, row: [Block]) -> Int {
+  if not rows_may_grow(edition) { return least_bubble_height }
   tallest = row.map(speech => speech.height).max() else panic("a row has a remark")
-  may_grow = language != :en or party.has_own_names
-  if may_grow { max(least_bubble_height, tallest + 14) } else { least_bubble_height }
+  max(least_bubble_height, tallest + speech_padding_down)
 }
 
 // Draws the speaker, and beside them what they say.

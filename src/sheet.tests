@@ -1,11 +1,15 @@
+import ./maker { Recipe }
 import ./names
-import ./own_names { OwnNames }
 import ./samples
 import ./words { Phrase, Word }
 
-fn small_sheet(language: Language) -> Text {
+fn small_edition(language: Language, has_own_names: Bool = false) -> Edition {
   recipe = Recipe { seed: 0, generations: 3, level: :easy }
-  draw(:a4, language, recipe, samples.small_party(), samples.small_remarks())
+  Edition { recipe, language, paper: :a4, has_own_names }
+}
+
+fn small_sheet(language: Language) -> Text {
+  draw(small_edition(language), samples.small_party(), samples.small_remarks())
 }
 
 test "the sheet has an empty place for each guest, and a bubble for each remark" {
@@ -61,11 +65,10 @@ test "any phrase about the longest name stays in its bubble, clear of the number
   ) else panic("there are names")
 
   // A teacher's name may have a line to itself, or leave just enough room to fill the first one.
-  if each(none, "ÆÆÆÆÆÆÆÆÆÆ", "Montgomery") is some(name) {
-    party = OwnNames { boys: ["Cal", name] }.given_to(party)
-  }
+  own_name = each(none, "ÆÆÆÆÆÆÆÆÆÆ", "Montgomery")
+  if own_name is some(name) { party.guests[party.baby].name = name }
 
-  language = each(Language.all)
+  edition = small_edition(each(Language.all), has_own_names: own_name is not none)
   all_words = Tie.all.flat_map(tie => Sex.all.map(sex => Word { tie, sex }))
   everyday = all_words.filter(word => word.tie.usage == :everyday)
   phrases = all_words.map(word => Phrase { word })
@@ -74,7 +77,7 @@ test "any phrase about the longest name stays in its bubble, clear of the number
   remark_count = each(1, 11)  // These take two bubbles to a row, and three.
   for phrase in phrases {
     remark = Remark { speaker: samples.fay, subject: party.baby, phrase }
-    drawn = bubbles(language, party, List.filled(remark_count, remark)).body.text()
+    drawn = bubbles(edition, party, List.filled(remark_count, remark)).body.text()
     outline = between(drawn, "class='outline'", "z'")
     right_edge = number_between(outline, " H", " ") + number_between(outline, " q", " ")
     bottom_edge = number_between(outline, " V", " ") + 10
