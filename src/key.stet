@@ -4,6 +4,7 @@ import ./edition { Edition }
 import ./explain { Explanation }
 import ./heading
 import ./language { Language }
+import ./lettering
 import ./page { Block }
 import ./puzzle { Puzzle }
 import ./tree
@@ -32,8 +33,9 @@ pub fn draw(edition: Edition, puzzle: Puzzle) -> Text {
 fn name_in(puzzle: Puzzle, place: Int, room: Int) -> Html {
   guest = puzzle.answer.find(place) else panic("an answer fills every place")
   name = puzzle.party.guests[guest].name
+  size = lettering.size_to_fit(name, 14, room)
   """
-    <text class='name' y='5' text-anchor='middle' font-size='{page.size_to_fit(name, 14, room)}' font-weight='bold'
+    <text class='name' y='5' text-anchor='middle' font-size='{size}' font-weight='bold'
       fill='{page.accent}'>{name}</text>
     """
 }

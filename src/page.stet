@@ -1,6 +1,7 @@
 // Sets text, and stacks blocks of drawing on a page. Lengths are in CSS pixels.
 import markup
-import unicode
+import ./introduction
+import ./lettering { text_width }
 
 // A paper's size in pixels, and as it's printed.
 pub table Paper | width: Int | height: Int | printed_width: Str | printed_height: Str {
@@ -97,7 +98,8 @@ pub fn paragraph(text: Str, size: Int, room: Int, lead: Str = "", color: Str = i
 fn wrap(text: Str, bold_count: Int, size: Int, room: Int) -> List<List<Text>> {
   var lines = List<List<Text>>(), used = 0.0
   for at, word in text.words().list() {
-    length = text_width(word, size) * if at < bold_count { 1.12 } else { 1.0 }
+    factor = if at < bold_count { lettering.lead_in_factor } else { 1.0 }
+    length = text_width(introduction.as_measured(word), size) * factor
     used += text_width(" ", size) + length
     if lines.is_empty() or used > F64(room) {
       lines.push([])
@@ -108,54 +110,4 @@ fn wrap(text: Str, bold_count: Int, size: Int, room: Int) -> List<List<Text>> {
   }
 
   lines
-}
-
-// SVG can't wrap text, so this estimates its width in Helvetica, and errs on the wide side. The
-// fonts that `document` asks for have to have the same widths.
-pub fn text_width(text: Str, size: Int) -> F64 {
-  // The French sheet's one É has always been taken for an é, and its lines have to break as they
-  // did.
-  letters = text.replace("Écris", "écris").char_list()
-  F64(letters.sum(letter => hundredths_of_an_em(letter)) * size) / 100.0
-}
-
-fn hundredths_of_an_em(letter: Char) -> Int {
-  match letter {
-    'i' | 'j' | 'l' | '\'' => 23
-    ' ' | '.' | ',' | ':' | '!' | 'f' | 't' | 'I' | 'í' | '\u{a0}' => 28
-    'r' | '-' | '(' | ')' | '“' | '”' => 34
-    'c' | 'k' | 's' | 'v' | 'x' | 'y' | 'z' => 50
-    'É' | 'È' | 'Ê' | 'Ë' => 67
-    'Ó' | 'Ô' => 78
-    'm' | 'M' => 84
-    'W' | 'æ' | 'œ' => 95
-    'Æ' | 'Œ' => 100
-    'w' | 'A'..='Z' | 'Á' | 'À' | 'Â' | 'Ç' | 'Ñ' | 'Ú' | 'Ù' | 'Û' | 'Ü' | 'Ÿ' => 76
-    else => 56
-  }
-}
-
-// Returns the font size for a name in bold: `size`, or less if that would be wider than `room`.
-pub fn size_to_fit(name: Str, size: Int, room: Int) -> F64 {
-  length = name.char_list().sum(letter => bold_hundredths_of_an_em(letter))
-  tenths = min(size * 10, room * 1000 / length)
-  F64(tenths) / 10.0
-}
-
-// Helvetica Bold's widths for the letters of a name, rounded up.
-fn bold_hundredths_of_an_em(letter: Char) -> Int {
-  match unicode.nfd("{letter}").char_list()[0] {  // An accent adds nothing to the width.
-    'i' | 'j' | 'l' | 'I' => 28
-    'f' | 't' => 34
-    'r' => 39
-    'a' | 'c' | 'e' | 'k' | 's' | 'v' | 'x' | 'y' | 'z' | 'J' => 56
-    'E' | 'P' | 'S' | 'V' | 'X' | 'Y' => 67
-    'w' | 'G' | 'O' | 'Q' => 78
-    'M' => 84
-    'm' | 'æ' => 89
-    'W' | 'œ' => 95
-    'a'..='z' | 'F' | 'L' | 'T' | 'Z' => 62
-    'A'..='Z' => 73
-    else => 100
-  }
 }

@@ -5,7 +5,9 @@ import ./edition { Edition }
 import ./family { Sex }
 import ./glossary
 import ./heading
+import ./introduction
 import ./language { Language }
+import ./lettering
 import ./page { Block }
 import ./party { Guest, Party, Remark }
 import ./tree
@@ -20,7 +22,7 @@ table title(language: Language) -> Str {
 pub fn draw(edition: Edition, party: Party, remarks: [Remark]) -> Text {
   language = edition.language
   page.document(edition.paper, title(language), [
-    page.stack([heading.draw(title(language), edition), introduction(language, party)], 6),
+    page.stack([heading.draw(title(language), edition), opening_paragraph(language, party)], 6),
     tree.draw(language, party, (_, _) => ""),
     page.stack(Sex.all.map(sex => name_list(edition, party, sex)), 6),
     bubbles(edition, party, remarks),
@@ -41,26 +43,8 @@ fn called(language: Language, party: Party, guest: Int) -> Text {
   if guest == party.baby { "{baby_title(language, sex)} {name}" } else { name }
 }
 
-fn introduction(language: Language, party: Party) -> Block {
-  baby = called(language, party, party.baby)
-  (news, task) = match language {
-    :en => (
-      "{baby} has arrived!",
-      "The whole family is at the party, and everything they say is true. Write one name in each "
-        + "place on the tree. Only one way fits.",
-    )
-    :es => (
-      "¡{baby} ya está aquí!",
-      "Toda la familia está en la fiesta, y todo lo que dice es verdad. Escribe un nombre en cada "
-        + "lugar del árbol. Solo hay una solución.",
-    )
-    :fr => (
-      "{baby} est là\u{a0}!",
-      "Toute la famille est à la fête, et tout ce qu'elle dit est vrai. Écris un prénom à chaque "
-        + "place de l'arbre. Il n'y a qu'une solution.",
-    )
-  }
-
+fn opening_paragraph(language: Language, party: Party) -> Block {
+  (news, task) = introduction.wording(language, called(language, party, party.baby))
   page.paragraph(task, 14, page.width, lead: news)
 }
 
@@ -155,7 +139,7 @@ fn bubble(
     ("white", "{number}")
   }
 
-  tag_width = (page.text_width(tag, 11).ceil().to_int() else panic("it's a few letters")) + 12
+  tag_width = (lettering.text_width(tag, 11).ceil().to_int() else panic("it's a few letters")) + 12
   body: Html = """
     <g class='remark'>{face(party.guests[remark.speaker])}
     <path class='outline' d='M{left + 10} 0 H{right - 10} q10 0 10 10 V{height - 10} q0 10 -10 10 H{left + 10} q-10 0 -10 -10 V29 l-11 -6 l11 -5 V10 q0 -10 10 -10z'
@@ -170,7 +154,7 @@ fn bubble(
 
 // Every face is the same age, so that none gives away a generation.
 fn face(guest: Guest) -> Html {
-  size = page.size_to_fit(guest.name, 12, speaker_room)
+  size = lettering.size_to_fit(guest.name, 12, speaker_room)
   """
     <g transform='translate(24 18)'>{tree.shape(guest.sex, 0, 0, 32, 30)}
     <circle cx='-6' cy='-3' r='1.8'/><circle cx='6' cy='-3' r='1.8'/>

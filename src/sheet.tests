@@ -61,7 +61,7 @@ test "any phrase about the longest name stays in its bubble, clear of the number
   set_time_limit(120s)
   var party = samples.small_party()
   party.guests[party.baby].name = (names.of(:female) + names.of(:male)).max_by(
-    name => page.text_width(name, 1)
+    name => lettering.text_width(name, 1)
   ) else panic("there are names")
 
   // A teacher's name may have a line to itself, or leave just enough room to fill the first one.
@@ -90,7 +90,7 @@ test "any phrase about the longest name stays in its bubble, clear of the number
     expect start[1] >= 0 and not lines.is_empty()
     tag_left = number_between(between(drawn, "class='outline'", "class='number'"), "<rect x='", "'")
     for line in lines {
-      length = page.text_width(between(line, ">", " </text>").replace("&#39;", "'"), size)
+      length = lettering.text_width(between(line, ">", " </text>").replace("&#39;", "'"), size)
       expect F64(start[0]) + length <= F64(right_edge)
       baseline = start[1] + number_between(line, "y='", "'")
       expect baseline + size / 4 <= bottom_edge
@@ -102,9 +102,9 @@ test "any phrase about the longest name stays in its bubble, clear of the number
 }
 
 // With Keiko, "de" only just fits on the first line.
-test "the French introduction breaks where it always has" {
+test "the French introduction's first line ends in de if the baby's name leaves room" {
   (name, ending) = each(("Keiko", "chaque place de </text>"), ("Chloe", "chaque place </text>"))
   var party = samples.small_party()
   party.guests[party.baby].name = name
-  expect introduction(:fr, party).body.text().contains(ending)
+  expect opening_paragraph(:fr, party).body.text().contains(ending)
 }
