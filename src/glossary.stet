@@ -2,10 +2,13 @@
 import ./family { Family, Sex }
 import ./language { Language }
 import ./meaning
-import ./words { Tie, Word }
+import ./words { Link, Tie, Word }
 
-// Spanish and French name both sexes at every step, so a whole route would be too long to follow.
-// They go by way of everyday words instead. This is empty for a word that the drawing defines.
+// English spells out a word's routes. Spanish and French name both sexes at every step, so a whole
+// route would be too long to follow, and they go by way of everyday words instead.
+fn defines_by_shortcuts(language: Language) -> Bool { language is :es | :fr }
+
+// This is empty for a word that the drawing defines.
 fn shortcuts(tie: Tie) -> List<List<Tie>> {
   match tie {
     :parent | :child | :sibling | :spouse | :older_sibling | :younger_sibling => []
@@ -46,29 +49,39 @@ pub proof fn shortcuts_mean_the_word(family: Family, from: Int, tie: Tie, to: In
 // Whether a pupil has to know `needed` to understand `tie` from the definitions.
 pub fn relies_on(language: Language, tie: Tie, needed: Tie) -> Bool {
   tie == needed
-    or (language.tells_every_sex()
+    or (defines_by_shortcuts(language)
       and shortcuts(tie).any(way => way.any(step => relies_on(language, step, needed))))
 }
 
 // Returns the words that a definition is for, as in "tía, tío:".
 pub fn headwords(language: Language, tie: Tie) -> Text {
-  both = Sex.all.map(sex => language.noun(Word { tie, sex })).join(", ")
-  match language {
-    :en => "{tie.headwords()}:"
-    :es => "{both}:"
-    :fr => "{both}\u{a0}:"
-  }
+  (female, male) = language.nouns(tie)
+  if female == male { "{female}{language.colon}" } else { "{female}, {male}{language.colon}" }
 }
 
+// A single link is defined by how the tree is drawn, and every other word by the ways to it.
 pub fn definition(language: Language, tie: Tie) -> Text {
-  ways = shortcuts(tie)
-  match language {
-    :en => tie.definition()
-    :es if ways.is_empty() => drawn_in_spanish(tie)
-    :fr if ways.is_empty() => drawn_in_french(tie)
-    :es => ways.map(way => of_either_sex(language, way)).join(", o bien ")
-    :fr => ways.map(way => of_either_sex(language, way)).join(", ou bien ")
+  if tie.routes() is [[link]] { return in_the_drawing(language, link) }
+  ways = if defines_by_shortcuts(language) {
+    shortcuts(tie).map(way => of_either_sex(language, way))
+  } else {
+    tie.routes().map(route => link_by_link(route))
   }
+
+  ways.join(or_else(language))
+}
+
+table or_else(language: Language) -> Str {
+  :en => ", or "
+  :es => ", o bien "
+  :fr => ", ou bien "
+}
+
+// Returns "your parent's sibling's child". A link's name is an English word for either sex.
+fn link_by_link(route: [Link]) -> Text {
+  var relative = Language.en.your(route[0].name, none)
+  for link in route[1..] { relative = "{Language.en.of(relative)} {link.name}" }
+  relative
 }
 
 // Returns "la hija o el hijo de tu tía o de tu tío", since "tu tío" alone would leave out an aunt.
@@ -76,7 +89,7 @@ fn of_either_sex(language: Language, way: [Tie]) -> Text {
   steps = List.filled_by(way.size, at => {
     choices = Sex.all.map(sex => {
       word = Word { tie: way[at], sex }
-      relative = if at == 0 { language.your(word) } else { language.the(word) }
+      relative = if at == 0 { language.your(language.noun(word), sex) } else { language.the(word) }
       if at == way.size - 1 { relative } else { language.of(relative) }
     })
 
@@ -86,26 +99,23 @@ fn of_either_sex(language: Language, way: [Tie]) -> Text {
   steps.reversed().join(" ")
 }
 
-fn drawn_in_spanish(tie: Tie) -> Str {
-  match tie {
-    :parent => "una persona de la pareja a la que sube tu línea"
-    :child => "alguien que te tiene como madre o padre"
-    :sibling => "otra persona con la misma madre y el mismo padre que tú"
-    :spouse => "la persona unida a ti por una línea doble"
-    :older_sibling => "una hermana o un hermano más a la izquierda que tú"
-    :younger_sibling => "una hermana o un hermano más a la derecha que tú"
-    else => panic("any other word has a shortcut")
-  }
-}
-
-fn drawn_in_french(tie: Tie) -> Str {
-  match tie {
-    :parent => "une personne du couple vers lequel monte ta ligne"
-    :child => "une personne dont tu es la mère ou le père"
-    :sibling => "une autre personne qui a la même mère et le même père que toi"
-    :spouse => "la personne reliée à toi par une ligne double"
-    :older_sibling => "une sœur ou un frère plus à gauche que toi"
-    :younger_sibling => "une sœur ou un frère plus à droite que toi"
-    else => panic("any other word has a shortcut")
-  }
+table in_the_drawing(language: Language, link: Link) -> Str {
+  :en | :parent          => "a parent, one of the couple that your line goes up to"
+  :en | :child           => "a child, someone who has you as a parent"
+  :en | :sibling         => "a sibling, someone else with the same parents as you"
+  :en | :spouse          => "a spouse, the person joined to you by a double line"
+  :en | :older_sibling   => "a sibling who is drawn anywhere to your left"
+  :en | :younger_sibling => "a sibling who is drawn anywhere to your right"
+  :es | :parent          => "una persona de la pareja a la que sube tu línea"
+  :es | :child           => "alguien que te tiene como madre o padre"
+  :es | :sibling         => "otra persona con la misma madre y el mismo padre que tú"
+  :es | :spouse          => "la persona unida a ti por una línea doble"
+  :es | :older_sibling   => "una hermana o un hermano más a la izquierda que tú"
+  :es | :younger_sibling => "una hermana o un hermano más a la derecha que tú"
+  :fr | :parent          => "une personne du couple vers lequel monte ta ligne"
+  :fr | :child           => "une personne dont tu es la mère ou le père"
+  :fr | :sibling         => "une autre personne qui a la même mère et le même père que toi"
+  :fr | :spouse          => "la personne reliée à toi par une ligne double"
+  :fr | :older_sibling   => "une sœur ou un frère plus à gauche que toi"
+  :fr | :younger_sibling => "une sœur ou un frère plus à droite que toi"
 }

@@ -2,6 +2,12 @@ fn entry(language: Language, tie: Tie) -> Text {
   "{headwords(language, tie)} {definition(language, tie)}"
 }
 
+test "an English word is defined by its routes, or by the drawing" {
+  expect definition(:en, :aunt_or_uncle)
+    == "your parent's sibling, or your parent's sibling's spouse"
+  expect definition(:en, :spouse) == "a spouse, the person joined to you by a double line"
+}
+
 test "a definition names both sexes at every step" {
   expect Language.all.map(language => entry(language, :cousin)) == [
     "cousin: your parent's sibling's child",

@@ -78,7 +78,8 @@ spec fn leads(family: Family, from: Int, route: [Link], to: Int) -> Bool {
   }
 }
 
-// The sheet's definitions are printed from the routes, so this is what ties them to English.
+// The program finds relatives by the routes, and an English sheet's definitions spell them out. So
+// this ties both to the words' meanings.
 proof fn routes_mean_the_word(family: Family, from: Int, tie: Tie, to: Int) {
   require family.has(from) and family.has(to)
   claim (any route in tie.routes() { leads(family, from, route, to) })

@@ -1,10 +1,11 @@
 import random
 import ./family { Sex }
 import ./grow
+import ./language { Language }
 import ./samples
 
 fn said(from: Int, to: Int) -> Text {
-  Kinship(samples.four_generations()).words(from, to).map(word => word.text()).join(", ")
+  Kinship(samples.four_generations()).words(from, to).map(word => Language.en.noun(word)).join(", ")
 }
 
 expect said(7, 4) == "aunt" and said(7, 5) == "uncle" and said(5, 9) == "nephew"
@@ -57,7 +58,7 @@ test "each word goes to the relative and the sex that English gives it to" {
     for (sex, expected) in [(Sex.female, for_a_woman), (Sex.male, for_a_man)] {
       kinship = Kinship(with_sex_at(samples.four_generations(), to, sex))
       found = kinship.words(from, to)
-      expect found.map(word => word.text()).join(", ") == expected
+      expect found.map(word => Language.en.noun(word)).join(", ") == expected
       for word in found {
         expect kinship.is_called(from, word, to)
         expect kinship.is_called(from, word.tie.word_for(sex.opposite()), to)

@@ -1,16 +1,39 @@
 // The languages that a puzzle can be put into: their kinship words, and the grammar that joins
 // them.
 import unicode
+import ./family { Sex }
 import ./words { Phrase, Tie, Word }
 
-pub table Language | and_word: Str | or_word: Str {
-  en               | "and"         | "or"
-  es               | "y"           | "o"
-  fr               | "et"          | "ou"
+pub table Language | is_word: Str | and_word: Str | or_word: Str | colon: Str {
+  en               | "is"         | "and"         | "or"         | ":"
+  es               | "es"         | "y"           | "o"          | ":"
+  fr               | "est"        | "et"          | "ou"         | "\u{a0}:"
 }
 
 // English is alone in having one word for a cousin of either sex.
 pub fn Language.tells_every_sex(self) -> Bool { self != :en }
+
+table in_english(tie: Tie) -> (Str, Str) {
+  :parent            => ("mother", "father")
+  :child             => ("daughter", "son")
+  :sibling           => ("sister", "brother")
+  :spouse            => ("wife", "husband")
+  :grandparent       => ("grandmother", "grandfather")
+  :grandchild        => ("granddaughter", "grandson")
+  :aunt_or_uncle     => ("aunt", "uncle")
+  :niece_or_nephew   => ("niece", "nephew")
+  :cousin            => ("cousin", "cousin")
+  :parent_in_law     => ("mother-in-law", "father-in-law")
+  :child_in_law      => ("daughter-in-law", "son-in-law")
+  :sibling_in_law    => ("sister-in-law", "brother-in-law")
+  :great_grandparent => ("great-grandmother", "great-grandfather")
+  :great_grandchild  => ("great-granddaughter", "great-grandson")
+  :great_aunt        => ("great-aunt", "great-uncle")
+  :great_niece       => ("great-niece", "great-nephew")
+  :second_cousin     => ("second cousin", "second cousin")
+  :older_sibling     => ("older sister", "older brother")
+  :younger_sibling   => ("younger sister", "younger brother")
+}
 
 table in_spanish(tie: Tie) -> (Str, Str) {
   :parent            => ("madre", "padre")
@@ -56,15 +79,21 @@ table in_french(tie: Tie) -> (Str, Str) {
   :younger_sibling   => ("petite sœur", "petit frère")
 }
 
-pub fn Language.noun(self, word: Word) -> Str {
-  (female, male) = match self {
-    :en => return word.text()
-    :es => in_spanish(word.tie)
-    :fr => in_french(word.tie)
+// Returns the word for a woman, and the word for a man.
+pub fn Language.nouns(self, tie: Tie) -> (Str, Str) {
+  match self {
+    :en => in_english(tie)
+    :es => in_spanish(tie)
+    :fr => in_french(tie)
   }
+}
+
+pub fn Language.noun(self, word: Word) -> Str {
+  (female, male) = @nouns(word.tie)
+  if female == male { return female }
 
   // Guessing a cousin's sex could make the sentence false.
-  sex = word.sex else panic("Spanish and French words have been given a sex")
+  sex = word.sex else panic("a word with two forms has been given a sex")
   if sex == :female { female } else { male }
 }
 
@@ -83,33 +112,29 @@ pub fn Language.the(self, word: Word) -> Text {
   }
 }
 
-fn Language.my(self, word: Word) -> Text {
-  noun = @noun(word)
+fn Language.my(self, noun: Str, sex: Sex?) -> Text {
   match self {
     :en => "my {noun}"
     :es => "mi {noun}"
-    :fr => if takes_ma(word) { "ma {noun}" } else { "mon {noun}" }
+    :fr => if takes_ma(noun, sex) { "ma {noun}" } else { "mon {noun}" }
   }
 }
 
-pub fn Language.your(self, word: Word) -> Text {
-  noun = @noun(word)
+pub fn Language.your(self, noun: Str, sex: Sex?) -> Text {
   match self {
     :en => "your {noun}"
     :es => "tu {noun}"
-    :fr => if takes_ma(word) { "ta {noun}" } else { "ton {noun}" }
+    :fr => if takes_ma(noun, sex) { "ta {noun}" } else { "ton {noun}" }
   }
 }
 
 // Even a woman is "mon" or "ton" before a vowel.
-fn takes_ma(word: Word) -> Bool {
-  word.sex == :female and not starts_with_vowel(Language.fr.noun(word))
-}
+fn takes_ma(noun: Str, sex: Sex?) -> Bool { sex == :female and not starts_with_vowel(noun) }
 
-// Puts "of" before a name or a relative, as in "del primo", "du cousin" and "d'Arthur".
+// Marks a name or a relative as the owner, as in "Emil's", "del primo", "du cousin" and "d'Arthur".
 pub fn Language.of(self, owner: Str) -> Text {
   match self {
-    :en => "of {owner}"
+    :en => "{owner}'s"
     :es => if owner.strip_prefix("el ") is some(noun) { "del {noun}" } else { "de {owner}" }
     :fr if starts_with_vowel(owner) => "d'{owner}"
     :fr => if owner.strip_prefix("le ") is some(noun) { "du {noun}" } else { "de {owner}" }
@@ -118,20 +143,19 @@ pub fn Language.of(self, owner: Str) -> Text {
 
 // Returns a sentence without its period, such as "Max is Emil's sister-in-law's husband".
 pub fn Language.statement(self, subject: Str, owner: Str, chain: [Word]) -> Text {
-  verb = match self {
-    :en => return "{subject} is {owner}'s {words.chain_text(chain)}"
-    :es => "es"
-    :fr => "est"
+  var relative: Text = owner
+  for word in chain {
+    relative = match self {
+      :en => "{@of(relative)} {@noun(word)}"
+      :es | :fr => "{@the(word)} {@of(relative)}"
+    }
   }
 
-  var relative: Text = owner
-  for word in chain { relative = "{@the(word)} {@of(relative)}" }
-  "{subject} {verb} {relative}"
+  "{subject} {@is_word} {relative}"
 }
 
 // The same in the owner's own words, such as "Max is my cousin's husband".
 pub fn Language.remark(self, subject: Str, phrase: Phrase) -> Text {
-  if self == :en { return "{subject} is my {phrase.text()}" }
   chain = phrase.words()
-  @statement(subject, @my(chain[0]), chain[1..])
+  @statement(subject, @my(@noun(chain[0]), chain[0].sex), chain[1..])
 }

@@ -1,4 +1,3 @@
-import ./family { Sex }
 import ./names
 
 fn her(tie: Tie) -> Word { Word { tie, sex: :female } }
@@ -15,6 +14,11 @@ test "a remark is worded as each language has it" {
     "Arthur es el abuelo de mi hijo",
     "Arthur est le grand-père de mon fils",
   ]
+}
+
+test "an English cousin needs no sex" {
+  phrase = Phrase { via: Tie.cousin.word_for(:female), word: his(:parent) }
+  expect Language.en.remark("Isaac", phrase) == "Isaac is my cousin's father"
 }
 
 test "a statement runs from the last word back to the owner, with del and du" {
@@ -53,13 +57,13 @@ test "French keeps de before any other letter, and before a name that's spelled 
   expect each(Language.es, Language.fr).of(name) == "de {name}"
 }
 
-test "the words are the ticket's" {
+test "each kinship word has its Spanish and French forms, for a woman and for a man" {
   rows = Tie.all.map(tie => {
     pairs = [Language.es, Language.fr].map(language => {
       "{language.noun(her(tie))}, {language.noun(his(tie))}"
     })
 
-    "|{tie.female}|{pairs[0]}|{pairs[1]}|"
+    "|{Language.en.noun(her(tie))}|{pairs[0]}|{pairs[1]}|"
   })
 
   expect rows.join("\n") == """

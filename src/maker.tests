@@ -1,3 +1,5 @@
+import ./language { Language }
+
 // Counts the answers by trying every one, with none of the board's reasoning.
 fn count_answers(party: Party, remarks: [Remark]) -> Int {
   // Taking each guest soon after someone they share a remark with ends most tries early.
@@ -97,7 +99,7 @@ test "a seed keeps its puzzle" {
   puzzle = make(Recipe { seed: 7, generations: 3, level: :medium })
   guests = puzzle.party.guests
   said = puzzle.remarks.map(remark => {
-    "{guests[remark.speaker].name}: {guests[remark.subject].name} is my {remark.phrase.text()}"
+    "{guests[remark.speaker].name}: {Language.en.remark(guests[remark.subject].name, remark.phrase)}"
   })
 
   expect said == [

@@ -2,7 +2,8 @@ import ./family { Sex }
 import ./samples
 
 fn said(from: Int, to: Int) -> List<Text> {
-  phrases(Kinship(samples.four_generations()), from, to).map(phrase => phrase.text())
+  phrases(Kinship(samples.four_generations()), from, to)
+    .map(phrase => samples.in_english(phrase.words()))
 }
 
 test "an uncle can be named in one step or two" {

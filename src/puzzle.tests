@@ -1,5 +1,7 @@
 import ./maker { Recipe }
-import ./samples { cal, fay, one_step, small_answer, small_party, small_puzzle, small_remarks }
+import ./samples {
+  cal, fay, in_english, one_step, small_answer, small_party, small_puzzle, small_remarks,
+}
 
 test "remarks that pin everyone make a puzzle" { expect small_puzzle().answer == small_answer }
 
@@ -15,7 +17,7 @@ test "a false remark makes no puzzle" {
 
 test "a cousin's father is the father of a male cousin if only he makes it true" {
   english = maker.make(Recipe { seed: 135, generations: 3, level: :hard })
-  expect english.remarks[2].phrase.text() == "cousin's father"
+  expect in_english(english.remarks[2].phrase.words()) == "cousin's father"
   expect english.translated(:en).remarks == english.remarks
   expect Language.es.remark("Isaac", english.translated(:es).remarks[2].phrase)
     == "Isaac es el padre de mi primo"
@@ -28,8 +30,8 @@ test "a translation has the same remarks, all true, with a sex for every word" (
     puzzle = english.translated(language)
     expect puzzle.answer == english.answer and puzzle.steps == english.steps
     expect puzzle.party.fits(puzzle.remarks, puzzle.answer)
-    expect puzzle.remarks.map(remark => (remark.people(), remark.phrase.text()))
-      == english.remarks.map(remark => (remark.people(), remark.phrase.text()))
+    expect puzzle.remarks.map(remark => (remark.people(), in_english(remark.phrase.words())))
+      == english.remarks.map(remark => (remark.people(), in_english(remark.phrase.words())))
     expect puzzle.remarks.all(remark => remark.phrase.words().all(word => word.sex is not none))
   }
 }

@@ -2,7 +2,7 @@ import ./samples
 
 fn said(from: Int, to: Int) -> Text? {
   chains = shortest_chains(Kinship(samples.four_generations()), from)
-  words.chain_text(try chains[to])
+  samples.in_english(try chains[to])
 }
 
 expect said(12, 13) == "second cousin" and said(7, 11) == "cousin's wife"

@@ -1,9 +1,10 @@
 // Families and puzzles that several modules' tests share.
 import ./family { Family, Sex }
 import ./kinship { Kinship }
+import ./language { Language }
 import ./party { Guest, Party, Remark }
 import ./puzzle { Puzzle }
-import ./words { Phrase, Tie }
+import ./words { Phrase, Tie, Word }
 
 //            0F = 1M
 //       ________|________
@@ -72,3 +73,6 @@ pub fn one_step(tie: Tie, sex: Sex) -> Phrase { Phrase { word: tie.word_for(sex)
 pub fn small_puzzle() -> Puzzle {
   Puzzle.solved(small_party(), small_remarks(), :expert) else panic("the remarks pin everyone")
 }
+
+// Spells a chain of words, as in "cousin's father".
+pub fn in_english(chain: [Word]) -> Text { chain.map(word => Language.en.noun(word)).join("'s ") }

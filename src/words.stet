@@ -1,5 +1,5 @@
-// The kinship words. The routes here give both what a word means to the program and the definition
-// that's printed for it, so the two can't drift apart.
+// The kinship words, and what each means to the program. language.stet spells them, and
+// glossary.stet writes their definitions.
 import ./family { Sex }
 
 // One move across the tree.
@@ -9,26 +9,26 @@ pub type Link = parent | child | sibling | spouse | older_sibling | younger_sibl
 // two steps. Age only comes up in an added clue.
 pub type Usage = everyday | rare | age
 
-pub table Tie       | female: Str           | male: Str           | usage: Usage {
-  parent            | "mother"              | "father"            | :everyday
-  child             | "daughter"            | "son"               | :everyday
-  sibling           | "sister"              | "brother"           | :everyday
-  spouse            | "wife"                | "husband"           | :everyday
-  grandparent       | "grandmother"         | "grandfather"       | :everyday
-  grandchild        | "granddaughter"       | "grandson"          | :everyday
-  aunt_or_uncle     | "aunt"                | "uncle"             | :everyday
-  niece_or_nephew   | "niece"               | "nephew"            | :everyday
-  cousin            | "cousin"              | "cousin"            | :everyday
-  parent_in_law     | "mother-in-law"       | "father-in-law"     | :rare
-  child_in_law      | "daughter-in-law"     | "son-in-law"        | :rare
-  sibling_in_law    | "sister-in-law"       | "brother-in-law"    | :rare
-  great_grandparent | "great-grandmother"   | "great-grandfather" | :rare
-  great_grandchild  | "great-granddaughter" | "great-grandson"    | :rare
-  great_aunt        | "great-aunt"          | "great-uncle"       | :rare
-  great_niece       | "great-niece"         | "great-nephew"      | :rare
-  second_cousin     | "second cousin"       | "second cousin"     | :rare
-  older_sibling     | "older sister"        | "older brother"     | :age
-  younger_sibling   | "younger sister"      | "younger brother"   | :age
+pub table Tie       | usage: Usage {
+  parent            | :everyday
+  child             | :everyday
+  sibling           | :everyday
+  spouse            | :everyday
+  grandparent       | :everyday
+  grandchild        | :everyday
+  aunt_or_uncle     | :everyday
+  niece_or_nephew   | :everyday
+  cousin            | :everyday
+  parent_in_law     | :rare
+  child_in_law      | :rare
+  sibling_in_law    | :rare
+  great_grandparent | :rare
+  great_grandchild  | :rare
+  great_aunt        | :rare
+  great_niece       | :rare
+  second_cousin     | :rare
+  older_sibling     | :age
+  younger_sibling   | :age
 }
 
 // Returns the ways to get from a person to this kind of relative.
@@ -56,37 +56,12 @@ pub fn Tie.routes(self) -> List<List<Link>> {
   }
 }
 
-// A single link is defined by how the tree is drawn, and every other word by those links.
-pub fn Tie.definition(self) -> Text {
-  if @routes() is [[link]] { return link.in_the_drawing() }
-  @routes().map(route => "your " + route.map(link => link.noun()).join("'s ")).join(", or ")
-}
-
-fn Link.noun(self) -> Text { @name.replace("_", " ") }
-
-table Link.in_the_drawing(self) -> Str {
-  :parent          => "a parent, one of the couple that your line goes up to"
-  :child           => "a child, someone who has you as a parent"
-  :sibling         => "a sibling, someone else with the same parents as you"
-  :spouse          => "a spouse, the person joined to you by a double line"
-  :older_sibling   => "a sibling who is drawn anywhere to your left"
-  :younger_sibling => "a sibling who is drawn anywhere to your right"
-}
-
-// Returns the words that a definition is for, as in "aunt, uncle".
-pub fn Tie.headwords(self) -> Text {
-  if @female == @male { @female } else { "{@female}, {@male}" }
-}
-
 // A word such as "cousin" doesn't tell the relative's sex, so its `sex` is none.
 pub data Word { tie: Tie, sex: Sex? }
 
+// Puzzles are made with English's words. `Puzzle.translated` gives a cousin a sex later.
 pub fn Tie.word_for(self, sex: Sex) -> Word {
-  Word { tie: self, sex: if @female == @male { none } else { sex } }
-}
-
-pub fn Word.text(self) -> Str {
-  if @sex == :male { @tie.male } else { @tie.female }
+  Word { tie: self, sex: if self is :cousin | :second_cousin { none } else { sex } }
 }
 
 // What follows "my" in a remark: "aunt", or "cousin's father".
@@ -96,13 +71,4 @@ pub fn Phrase.words(self) -> List<Word> {
   if @via is some(via) { [via, @word] } else { [@word] }
 }
 
-pub fn Phrase.text(self) -> Text { chain_text(@words()) }
-
-pub fn chain_text(chain: [Word]) -> Text { chain.map(word => word.text()).join("'s ") }
-
-expect Tie.aunt_or_uncle.definition() == "your parent's sibling, or your parent's sibling's spouse"
-expect Tie.spouse.definition() == "a spouse, the person joined to you by a double line"
 expect Tie.cousin.word_for(:male) == Tie.cousin.word_for(:female)
-
-expect Phrase { via: Tie.cousin.word_for(:female), word: Tie.parent.word_for(:male) }.text()
-  == "cousin's father"
