@@ -133,132 +133,47 @@ test "the key never replaces the sheet on Letter paper either" with scenarios {
   })
 }
 
-test "the relations are listed in full beside a sheet for Letter" with scenarios {
-  with_tool(() => {
-    listed = """
-      Diego is Arthur's grandson.
-      Emil is Arthur's son-in-law.
-      Esme is Arthur's granddaughter.
-      Grace is Arthur's daughter.
-      Luis is Arthur's grandson.
-      Max is Arthur's son-in-law.
-      Nora is Arthur's wife.
-      Olive is Arthur's daughter.
-      Ruth is Arthur's granddaughter.
+// Each file is named for its language, generations, level and seed.
+const expected_relations = embed "../test/relations/"
 
-      Arthur is Diego's grandfather.
-      Emil is Diego's uncle.
-      Esme is Diego's cousin.
-      Grace is Diego's aunt.
-      Luis is Diego's brother.
-      Max is Diego's father.
-      Nora is Diego's grandmother.
-      Olive is Diego's mother.
-      Ruth is Diego's sister.
-
-      Arthur is Emil's father-in-law.
-      Diego is Emil's nephew.
-      Esme is Emil's daughter.
-      Grace is Emil's wife.
-      Luis is Emil's nephew.
-      Max is Emil's sister-in-law's husband.
-      Nora is Emil's mother-in-law.
-      Olive is Emil's sister-in-law.
-      Ruth is Emil's niece.
-
-      Arthur is Esme's grandfather.
-      Diego is Esme's cousin.
-      Emil is Esme's father.
-      Grace is Esme's mother.
-      Luis is Esme's cousin.
-      Max is Esme's uncle.
-      Nora is Esme's grandmother.
-      Olive is Esme's aunt.
-      Ruth is Esme's cousin.
-
-      Arthur is Grace's father.
-      Diego is Grace's nephew.
-      Emil is Grace's husband.
-      Esme is Grace's daughter.
-      Luis is Grace's nephew.
-      Max is Grace's brother-in-law.
-      Nora is Grace's mother.
-      Olive is Grace's sister.
-      Ruth is Grace's niece.
-
-      Arthur is Luis's grandfather.
-      Diego is Luis's brother.
-      Emil is Luis's uncle.
-      Esme is Luis's cousin.
-      Grace is Luis's aunt.
-      Max is Luis's father.
-      Nora is Luis's grandmother.
-      Olive is Luis's mother.
-      Ruth is Luis's sister.
-
-      Arthur is Max's father-in-law.
-      Diego is Max's son.
-      Emil is Max's sister-in-law's husband.
-      Esme is Max's niece.
-      Grace is Max's sister-in-law.
-      Luis is Max's son.
-      Nora is Max's mother-in-law.
-      Olive is Max's wife.
-      Ruth is Max's daughter.
-
-      Arthur is Nora's husband.
-      Diego is Nora's grandson.
-      Emil is Nora's son-in-law.
-      Esme is Nora's granddaughter.
-      Grace is Nora's daughter.
-      Luis is Nora's grandson.
-      Max is Nora's son-in-law.
-      Olive is Nora's daughter.
-      Ruth is Nora's granddaughter.
-
-      Arthur is Olive's father.
-      Diego is Olive's son.
-      Emil is Olive's brother-in-law.
-      Esme is Olive's niece.
-      Grace is Olive's sister.
-      Luis is Olive's son.
-      Max is Olive's husband.
-      Nora is Olive's mother.
-      Ruth is Olive's daughter.
-
-      Arthur is Ruth's grandfather.
-      Diego is Ruth's brother.
-      Emil is Ruth's uncle.
-      Esme is Ruth's cousin.
-      Grace is Ruth's aunt.
-      Luis is Ruth's brother.
-      Max is Ruth's father.
-      Nora is Ruth's grandmother.
-      Olive is Ruth's mother.
-
-      """
-    expect run_command("-s 7 -l easy -p letter -o sheet.svg -r /dev/stdout")
-      == CommandResult { stdout: listed }
-  })
-}
-
-// The owner's lists, each named for its language, generations, level and seed.
-const owners_relations = embed "../test/relations/"
-
-test "the relations are the English lines, translated in order" with scenarios {
+test "the relations are listed in full, in each language and with a teacher's names"
+    with scenarios {
   set_time_limit(120s)
   with_tool(() => {
-    (language, generations, level, seed, paper) = each(
-      ("es", 3, "easy", 7, "a4"),
-      ("fr", 3, "easy", 7, "a4"),
-      ("es", 3, "hard", 135, "a4"),
-      ("fr", 4, "hard", 100_082, "letter"),
-      ("es", 4, "hard", 312, "letter"),
-      ("fr", 4, "medium", 12, "a4"),
+    (file, options) = each(
+      ("en-3-easy-7.txt", "-l easy -s 7 --paper letter"),
+      ("es-3-easy-7.txt", "-g 3 -l easy -s 7 --language es --paper a4"),
+      ("fr-3-easy-7.txt", "-g 3 -l easy -s 7 --language fr --paper a4"),
+      ("es-3-hard-135.txt", "-g 3 -l hard -s 135 --language es --paper a4"),
+      ("fr-4-hard-100082.txt", "-g 4 -l hard -s 100082 --language fr --paper letter"),
+      ("es-4-hard-312.txt", "-g 4 -l hard -s 312 --language es --paper letter"),
+      ("fr-4-medium-12.txt", "-g 4 -l medium -s 12 --language fr --paper a4"),
+      ("own-en-3-easy-7.txt", "-l easy -s 7 --girls Ana,Marta --boys Juan"),
+      (
+        "joined-en-3-easy-7.txt",
+        "-l easy -s 7 --girls Ana --boys Emile --girls Esmé,Olivia --boys JUAN",
+      ),
+      (
+        "look-alike-en-3-easy-7.txt",
+        "-s 8 -l hard --language fr --girls Grace,Zoé,Sara,Sarah,Esmé,SARA -s 7 -l easy --language en",
+      ),
+      (
+        "own-es-3-easy-7.txt",
+        "-l easy -s 7 --language es --boys 'Raúl, Juan, Íñigo, Al, Pedro, Iker, Mateo'",
+      ),
+      (
+        "own-fr-3-medium-7.txt",
+        "-s 7 --language fr --girls Hélène,Inès,Yvonne,Éloïse,Manon,Anaïs --boys Luc,Émile,Henri",
+      ),
+      (
+        "own-en-4-hard-312.txt",
+        "-g 4 -l hard -s 312 --paper letter "
+          + "--girls Wilhelmina,Margarita,Guadalupe,Alexandra,Jo,Madeleine,Emmanuelle "
+          + "--boys Maximilian,Mohammed,Guillermo,Alessandro,Christophe,Muhammad,Abdoulaye,"
+          + "Sebastián,Al,Montgomery",
+      ),
     )
-    wanted = "{language}-{generations}-{level}-{seed}.txt"
-    (_, listed) = owners_relations.first_where(((name, _)) => name == wanted) else panic("no list")
-    options = "-g {generations} -l {level} -s {seed} --language {language} --paper {paper}"
+    (_, listed) = expected_relations.first_where(((name, _)) => name == file) else panic("no list")
     expect run_command("{options} --out sheet.svg --key key.svg --relations /dev/stdout")
       == CommandResult { stdout: listed.utf8_lossy() }
   })
@@ -283,37 +198,6 @@ test "any other language is refused, and nothing is written" with scenarios {
       }
 
     for name in ["sheet.svg", "key.svg", "pairs.txt"] { expect read_file("{name}") is none }
-  })
-}
-
-test "a teacher's names stand in the relations where the old ones stood" with scenarios {
-  set_time_limit(120s)
-  with_tool(() => {
-    (wanted, options) = each(
-      ("own-en-3-easy-7.txt", "-l easy -s 7 --girls Ana,Marta --boys Juan"),
-      (
-        "joined-en-3-easy-7.txt",
-        "-l easy -s 7 --girls Ana --boys Emile --girls Esmé,Olivia --boys JUAN",
-      ),
-      (
-        "own-es-3-easy-7.txt",
-        "-l easy -s 7 --language es --boys 'Raúl, Juan, Íñigo, Al, Pedro, Iker, Mateo'",
-      ),
-      (
-        "own-fr-3-medium-7.txt",
-        "-s 7 --language fr --girls Hélène,Inès,Yvonne,Éloïse,Manon,Anaïs --boys Luc,Émile,Henri",
-      ),
-      (
-        "own-en-4-hard-312.txt",
-        "-g 4 -l hard -s 312 --paper letter "
-          + "--girls Wilhelmina,Margarita,Guadalupe,Alexandra,Jo,Madeleine,Emmanuelle "
-          + "--boys Maximilian,Mohammed,Guillermo,Alessandro,Christophe,Muhammad,Abdoulaye,"
-          + "Sebastián,Al,Montgomery",
-      ),
-    )
-    (_, listed) = owners_relations.first_where(((name, _)) => name == wanted) else panic("no list")
-    expect run_command("{options} --out sheet.svg --key key.svg --relations /dev/stdout")
-      == CommandResult { stdout: listed.utf8_lossy() }
   })
 }
 
