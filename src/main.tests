@@ -3,6 +3,21 @@ import server/scenarios { CommandResult, read_file, run_command, write_file }
 
 fn with_tool(scene: fn()) { scenarios.run(main, autostart: false, scene) }
 
+// Expects the options to be refused with nothing written, whether the sheet is printed or saved.
+fn expect_refusal(options: Str, message: Str) {
+  for sheet_option in ["", "--out sheet.svg"] {
+    expect run_command("{options} {sheet_option} -k key.svg -r pairs.txt")
+      == CommandResult { exit_code: 2, stderr: "family-tree: {message}\n" }
+
+    for file in ["sheet.svg", "key.svg", "pairs.txt"] { expect read_file("{file}") is none }
+  }
+}
+
+fn seed_on(page: Str) -> Text {
+  (_, some(rest)) = page.cut_text(" · seed ") else panic("the page has no seed")
+  rest.cut('<').0.cut(' ').0
+}
+
 test "a seed gives the same sheet, printed or saved" with scenarios {
   with_tool(() => {
     printed = run_command("--seed 7 -g 4 -l hard")
@@ -16,8 +31,7 @@ test "a seed gives the same sheet, printed or saved" with scenarios {
 test "a random sheet says how to make it again" with scenarios {
   with_tool(() => {
     first = run_command("").stdout
-    (_, some(rest)) = first.cut_text("seed ") else panic("the sheet has no seed")
-    expect run_command("--seed {rest.cut('<').0}").stdout == first
+    expect run_command("--seed {seed_on(first)}").stdout == first
   })
 }
 
@@ -50,15 +64,22 @@ test "the key never replaces the sheet" with scenarios {
 
 test "a wrong option is refused" with scenarios {
   with_tool(() => {
-    result =
-      run_command(each("-g 2", "-g 5", "-l tricky", "--seed -1", "--seed 4294967296", "extra"))
-    expect result.exit_code == 2 and result.stdout == ""
+    (options, named) = each(
+      ("-g 2", "--generations"),
+      ("-g 5", "--generations"),
+      ("-l tricky", "--level"),
+      ("--seed -1", "--seed"),
+      ("--seed 4294967296", "--seed"),
+      ("extra", "operands"),
+    )
+    result = run_command(options)
+    expect result.exit_code == 2 and result.stdout == "" and result.stderr.contains(named)
   })
 }
 
 test "a sheet that can't be saved is reported" with scenarios {
   with_tool(() => {
-    expect run_command("-o missing/sheet.svg") == CommandResult {
+    expect run_command("{each("", "--seed 7")} -o missing/sheet.svg") == CommandResult {
       exit_code: 1,
       stderr: "family-tree: \"missing/sheet.svg\": no such file or folder\n",
     }
@@ -114,13 +135,7 @@ test "the paper is A4, unless it's asked otherwise" with scenarios {
 test "any other paper is refused, and nothing is written" with scenarios {
   with_tool(() => {
     paper = each("legal", "A4", "let")
-    expect run_command("--seed 7 --paper {paper} --out sheet.svg -k key.svg -r pairs.txt")
-      == CommandResult {
-        exit_code: 2,
-        stderr: "family-tree: --paper has to be one of a4, letter (see --help)\n",
-      }
-
-    for name in ["sheet.svg", "key.svg", "pairs.txt"] { expect read_file("{name}") is none }
+    expect_refusal("--seed 7 --paper {paper}", "--paper has to be one of a4, letter (see --help)")
   })
 }
 
@@ -191,15 +206,16 @@ test "the language is English, unless it's asked otherwise" with scenarios {
 test "any other language is refused, and nothing is written" with scenarios {
   with_tool(() => {
     language = each("de", "ES", "spanish", "e")
-    expect run_command("--seed 7 --language {language} --out sheet.svg -k key.svg -r pairs.txt")
-      == CommandResult {
-        exit_code: 2,
-        stderr: "family-tree: --language has to be one of en, es, fr (see --help)\n",
-      }
-
-    for name in ["sheet.svg", "key.svg", "pairs.txt"] { expect read_file("{name}") is none }
+    expect_refusal(
+      "--seed 7 --language {language}",
+      "--language has to be one of en, es, fr (see --help)",
+    )
   })
 }
+
+const not_a_name = "isn't a name of 2 to 10 English, Spanish or French letters"
+const shared_name = "two people in this puzzle would be called"
+const advice = " (give more names or try another seed)"
 
 test "a wrong name is refused, even if it's unused, and nothing is written" with scenarios {
   with_tool(() => {
@@ -212,18 +228,9 @@ test "a wrong name is refused, even if it's unused, and nothing is written" with
       ("--girls 'Ana María' --boys Juan", "--girls: \"Ana María\""),
       ("--girls -Ana", "--girls: -Ana"),
     )
-    sheet_option = each("", "--out sheet.svg")
-    expect run_command("--seed 7 {options} {sheet_option} -k key.svg -r pairs.txt")
-      == CommandResult {
-        exit_code: 2,
-        stderr: "family-tree: {named} isn't a name of 2 to 10 English, Spanish or French letters\n",
-      }
-
-    for name in ["sheet.svg", "key.svg", "pairs.txt"] { expect read_file("{name}") is none }
+    expect_refusal("--seed 7 {options}", "{named} {not_a_name}")
   })
 }
-
-const advice = " (give more names or try another seed)"
 
 // This puzzle has Esme, Grace, Nora, Olive and Ruth, and Arthur, Diego, Emil, Luis and Max.
 test "names that would give two people the same one are refused" with scenarios {
@@ -242,13 +249,7 @@ test "names that would give two people the same one are refused" with scenarios 
       ("--girls Ana,Bea,Eva,Jo,Mia,Al --boys Al,Al", "--boys", "Al"),
       ("--girls Zoé,Zoe\u{301}", "--girls", "\"Zoé\""),
     )
-    expect run_command("-l easy -s 7 {options} -o sheet.svg -k key.svg -r pairs.txt")
-      == CommandResult {
-        exit_code: 2,
-        stderr: "family-tree: {option}: two people in this puzzle would be called {ending}\n",
-      }
-
-    for file in ["sheet.svg", "key.svg", "pairs.txt"] { expect read_file("{file}") is none }
+    expect_refusal("-l easy -s 7 {options}", "{option}: {shared_name} {ending}")
   })
 }
 
@@ -266,25 +267,13 @@ test "with either option, the line with the seed ends in own names on both pages
 
 test "names that differ only in capitals or accents are refused" with scenarios {
   with_tool(() => {
-    (options, named) = each(
-      (
-        "--language es --girls Sofía",
-        "--girls: two people in this puzzle would be called \"Sofía\"{advice}",
-      ),
-      (
-        "--level easy --girls RUTH",
-        "--girls: two people in this puzzle would be called RUTH{advice}",
-      ),
-      (
-        "--level easy --girls Noël,Ana --boys NOEL",
-        "--boys: two people in this puzzle would be called NOEL",
-      ),
+    (options, option, ending) = each(
+      ("--language es --girls Sofía", "--girls", "\"Sofía\"{advice}"),
+      ("--level easy --girls RUTH", "--girls", "RUTH{advice}"),
+      ("--level easy --girls Noël,Ana --boys NOEL", "--boys", "NOEL"),
+      ("--girls Lætitia,Laetitia", "--girls", "\"Lætitia\""),
     )
-    sheet_option = each("", "--out sheet.svg")
-    expect run_command("--seed 7 {options} {sheet_option} -k key.svg -r pairs.txt")
-      == CommandResult { exit_code: 2, stderr: "family-tree: {named}\n" }
-
-    for file in ["sheet.svg", "key.svg", "pairs.txt"] { expect read_file("{file}") is none }
+    expect_refusal("--seed 7 {options}", "{option}: {shared_name} {ending}")
   })
 }
 
@@ -293,10 +282,7 @@ test "a second list is joined to the first" with scenarios {
     option = each("--girls", "--boys")
     expect run_command("--seed 7 {option} Ana {option} Marta")
       == run_command("--seed 7 {option} Ana,Marta")
-    expect run_command("--seed 7 {option} R2D2 {option} Marta") == CommandResult {
-      exit_code: 2,
-      stderr: "family-tree: {option}: R2D2 isn't a name of 2 to 10 English, Spanish or French letters\n",
-    }
+    expect_refusal("--seed 7 {option} R2D2 {option} Marta", "{option}: R2D2 {not_a_name}")
   })
 }
 
@@ -358,11 +344,6 @@ test "for every other option, the last wins" with scenarios {
   })
 }
 
-fn seed_on(page: Str) -> Text {
-  (_, some(rest)) = page.cut_text(" · seed ") else panic("the page has no seed")
-  rest.cut(' ').0
-}
-
 test "without a seed, names always get a puzzle, and its seed makes it again" with scenarios {
   set_time_limit(120s)
   with_tool(() => {
@@ -399,14 +380,7 @@ test "without a seed, a name that's given twice is refused, even if it might go 
       ("--boys {eleven} --boys Juan,Lóla", "--boys", "\"Lóla\""),
       ("--girls Ana,Ana", "--girls", "Ana"),
     )
-    sheet_option = each("", "--out sheet.svg")
-    expect run_command("--level easy {options} {sheet_option} -k key.svg -r pairs.txt")
-      == CommandResult {
-        exit_code: 2,
-        stderr: "family-tree: {option}: two people in this puzzle would be called {name}\n",
-      }
-
-    for file in ["sheet.svg", "key.svg", "pairs.txt"] { expect read_file("{file}") is none }
+    expect_refusal("--level easy {options}", "{option}: {shared_name} {name}")
   })
 }
 
