@@ -3,6 +3,10 @@ import server/scenarios { CommandResult, read_file, run_command, write_file }
 
 fn with_tool(scene: fn()) { scenarios.run(main, autostart: false, scene) }
 
+const not_a_name = "isn't a name of 2 to 10 English, Spanish or French letters"
+const shared_name = "two people in this puzzle would be called"
+const advice = " (give more names or try another seed)"
+
 // Expects the options to be refused with nothing written, whether the sheet is printed or saved.
 fn expect_refusal(options: Str, message: Str) {
   for sheet_option in ["", "--out sheet.svg"] {
@@ -17,6 +21,8 @@ fn seed_on(page: Str) -> Text {
   (_, some(rest)) = page.cut_text(" · seed ") else panic("the page has no seed")
   rest.cut('<').0.cut(' ').0
 }
+
+// ---- Seeds
 
 test "a seed gives the same sheet, printed or saved" with scenarios {
   with_tool(() => {
@@ -35,30 +41,55 @@ test "a random sheet says how to make it again" with scenarios {
   })
 }
 
-test "the key is saved beside the same sheet" with scenarios {
+// ---- Options and their defaults
+
+test "a puzzle is medium, with three generations, unless it's asked otherwise" with scenarios {
   with_tool(() => {
-    expect run_command("--seed 7 --key key.svg") == run_command("--seed 7")
-    key_page = read_file("key.svg") else panic("no key")
-    expect key_page.count("class='name'") == key_page.count("class='place'")
-    expect key_page.count("class='step'") == key_page.count("class='place'")
+    expect run_command("--seed 7") == run_command("--seed 7 --generations 3 --level medium")
   })
 }
 
-test "the relations are saved beside the same sheet" with scenarios {
+test "the paper is A4, unless it's asked otherwise" with scenarios {
   with_tool(() => {
-    expect run_command("--seed 7 --relations pairs.txt") == run_command("--seed 7")
-    expect read_file("pairs.txt")?.contains("'s cousin.\n") == true
+    expect run_command("--seed 7 -k default.svg") == run_command("--seed 7 -k a4.svg --paper a4")
+    expect read_file("default.svg") == read_file("a4.svg")
   })
 }
 
-test "the key never replaces the sheet" with scenarios {
+test "the language is English, unless it's asked otherwise" with scenarios {
   with_tool(() => {
-    expect run_command("--seed 7 -o page.svg --key ./page.svg") == CommandResult {
-      exit_code: 2,
-      stderr: "family-tree: ./page.svg is named for two outputs\n",
+    expect run_command("-s 7 -l easy -k default.svg -r default.txt")
+      == run_command("-s 7 -l easy -k en.svg -r en.txt --language en")
+    expect read_file("default.svg") == read_file("en.svg")
+    expect read_file("default.txt") == read_file("en.txt")
+  })
+}
+
+test "the paper applies to the sheet, printed or saved, and to the key" with scenarios {
+  with_tool(() => {
+    (paper, size) =
+      each(("a4", "width='210mm' height='297mm'"), ("letter", "width='8.5in' height='11in'"))
+    recipe = each("--seed 7 --level easy", "-g 4 -l hard -s 312", "-g 4 -l hard -s 100082")
+    expect run_command("{recipe} --paper {paper} --out sheet.svg --key key.svg") == CommandResult {}
+    expect read_file("sheet.svg")?.contains(size) == true
+    expect read_file("key.svg")?.contains(size) == true
+    expect read_file("sheet.svg") == run_command("{recipe} -p {paper}").stdout
+  })
+}
+
+test "for every option but the lists of names, the last wins" with scenarios {
+  with_tool(() => {
+    earlier = "-s 8 -g 4 -l hard -p letter --language fr -o a -k b -r c"
+    later = "-s 7 -g 3 -l easy -p a4 --language en -o d -k e -r f"
+    expect run_command("{earlier} {later}") == CommandResult {}
+    expect run_command("-s 7 -l easy -o sheet.svg -k key.svg -r pairs.txt") == CommandResult {}
+    for (first, last, alone) in [
+      ("a", "d", "sheet.svg"),
+      ("b", "e", "key.svg"),
+      ("c", "f", "pairs.txt"),
+    ] {
+      expect read_file(first) is none and read_file(last) == read_file(alone)
     }
-
-    expect read_file("page.svg") == run_command("--seed 7").stdout
   })
 }
 
@@ -77,61 +108,6 @@ test "a wrong option is refused" with scenarios {
   })
 }
 
-test "a sheet that can't be saved is reported" with scenarios {
-  with_tool(() => {
-    expect run_command("{each("", "--seed 7")} -o missing/sheet.svg") == CommandResult {
-      exit_code: 1,
-      stderr: "family-tree: \"missing/sheet.svg\": no such file or folder\n",
-    }
-  })
-}
-
-test "a puzzle is medium, with three generations, unless it's asked otherwise" with scenarios {
-  with_tool(() => {
-    expect run_command("--seed 7") == run_command("--seed 7 --generations 3 --level medium")
-  })
-}
-
-test "outputs replace what's there, in order, until one fails" with scenarios {
-  with_tool(() => {
-    for name in ["sheet.svg", "pairs.txt"] { write_file("{name}", "old") }
-    expect run_command("--seed 7 -r pairs.txt -k missing/key.svg -o sheet.svg").exit_code == 1
-    expect read_file("sheet.svg") == run_command("--seed 7").stdout
-    expect read_file("pairs.txt") == "old"
-  })
-}
-
-test "the relations never replace the sheet or the key" with scenarios {
-  with_tool(() => {
-    expect run_command("--seed 7 -o sheet.svg -k key.svg") == CommandResult {}
-    name = each("sheet.svg", "key.svg")
-    saved = read_file("{name}")
-    expect run_command("--seed 7 -o sheet.svg -k key.svg -r {name}")
-      == CommandResult { exit_code: 2, stderr: "family-tree: {name} is named for two outputs\n" }
-
-    expect read_file("{name}") == saved
-  })
-}
-
-test "the paper applies to the sheet, printed or saved, and to the key" with scenarios {
-  with_tool(() => {
-    (paper, size) =
-      each(("a4", "width='210mm' height='297mm'"), ("letter", "width='8.5in' height='11in'"))
-    recipe = each("--seed 7 --level easy", "-g 4 -l hard -s 312", "-g 4 -l hard -s 100082")
-    expect run_command("{recipe} --paper {paper} --out sheet.svg --key key.svg") == CommandResult {}
-    expect read_file("sheet.svg")?.contains(size) == true
-    expect read_file("key.svg")?.contains(size) == true
-    expect read_file("sheet.svg") == run_command("{recipe} -p {paper}").stdout
-  })
-}
-
-test "the paper is A4, unless it's asked otherwise" with scenarios {
-  with_tool(() => {
-    expect run_command("--seed 7 -k default.svg") == run_command("--seed 7 -k a4.svg --paper a4")
-    expect read_file("default.svg") == read_file("a4.svg")
-  })
-}
-
 test "any other paper is refused, and nothing is written" with scenarios {
   with_tool(() => {
     paper = each("legal", "A4", "let")
@@ -139,12 +115,31 @@ test "any other paper is refused, and nothing is written" with scenarios {
   })
 }
 
-test "the key never replaces the sheet on Letter paper either" with scenarios {
+test "any other language is refused, and nothing is written" with scenarios {
   with_tool(() => {
-    expect run_command("--seed 7 --paper letter --out page.svg --key page.svg")
-      == CommandResult { exit_code: 2, stderr: "family-tree: page.svg is named for two outputs\n" }
+    language = each("de", "ES", "spanish", "e")
+    expect_refusal(
+      "--seed 7 --language {language}",
+      "--language has to be one of en, es, fr (see --help)",
+    )
+  })
+}
 
-    expect read_file("page.svg") == run_command("--seed 7 --paper letter").stdout
+// ---- Outputs
+
+test "the key is saved beside the same sheet" with scenarios {
+  with_tool(() => {
+    expect run_command("--seed 7 --key key.svg") == run_command("--seed 7")
+    key_page = read_file("key.svg") else panic("no key")
+    expect key_page.count("class='name'") == key_page.count("class='place'")
+    expect key_page.count("class='step'") == key_page.count("class='place'")
+  })
+}
+
+test "the relations are saved beside the same sheet" with scenarios {
+  with_tool(() => {
+    expect run_command("--seed 7 --relations pairs.txt") == run_command("--seed 7")
+    expect read_file("pairs.txt")?.contains("'s cousin.\n") == true
   })
 }
 
@@ -194,64 +189,57 @@ test "the relations are listed in full, in each language and with a teacher's na
   })
 }
 
-test "the language is English, unless it's asked otherwise" with scenarios {
+test "outputs replace what's there, in order, until one fails" with scenarios {
   with_tool(() => {
-    expect run_command("-s 7 -l easy -k default.svg -r default.txt")
-      == run_command("-s 7 -l easy -k en.svg -r en.txt --language en")
-    expect read_file("default.svg") == read_file("en.svg")
-    expect read_file("default.txt") == read_file("en.txt")
+    for name in ["sheet.svg", "pairs.txt"] { write_file("{name}", "old") }
+    expect run_command("--seed 7 -r pairs.txt -k missing/key.svg -o sheet.svg").exit_code == 1
+    expect read_file("sheet.svg") == run_command("--seed 7").stdout
+    expect read_file("pairs.txt") == "old"
   })
 }
 
-test "any other language is refused, and nothing is written" with scenarios {
+test "a sheet that can't be saved is reported" with scenarios {
   with_tool(() => {
-    language = each("de", "ES", "spanish", "e")
-    expect_refusal(
-      "--seed 7 --language {language}",
-      "--language has to be one of en, es, fr (see --help)",
-    )
+    expect run_command("{each("", "--seed 7")} -o missing/sheet.svg") == CommandResult {
+      exit_code: 1,
+      stderr: "family-tree: \"missing/sheet.svg\": no such file or folder\n",
+    }
   })
 }
 
-const not_a_name = "isn't a name of 2 to 10 English, Spanish or French letters"
-const shared_name = "two people in this puzzle would be called"
-const advice = " (give more names or try another seed)"
-
-test "a wrong name is refused, even if it's unused, and nothing is written" with scenarios {
+test "the key never replaces the sheet" with scenarios {
   with_tool(() => {
-    (options, named) = each(
-      ("--boys Juan,Christopher", "--boys: Christopher"),
-      ("--girls Ana,,Marta", "--girls: \"\""),
-      ("--girls ''", "--girls: \"\""),
-      ("--level easy --boys Raúl,Juan,Iker,Al,Pedro,Mateo,R2D2", "--boys: R2D2"),
-      ("--girls Ana --boys Björn", "--boys: \"Björn\""),
-      ("--girls 'Ana María' --boys Juan", "--girls: \"Ana María\""),
-      ("--girls -Ana", "--girls: -Ana"),
-    )
-    expect_refusal("--seed 7 {options}", "{named} {not_a_name}")
+    expect run_command("--seed 7 -o page.svg --key ./page.svg") == CommandResult {
+      exit_code: 2,
+      stderr: "family-tree: ./page.svg is named for two outputs\n",
+    }
+
+    expect read_file("page.svg") == run_command("--seed 7").stdout
   })
 }
 
-// This puzzle has Esme, Grace, Nora, Olive and Ruth, and Arthur, Diego, Emil, Luis and Max.
-test "names that would give two people the same one are refused" with scenarios {
+test "the key never replaces the sheet on Letter paper either" with scenarios {
   with_tool(() => {
-    (options, option, ending) = each(
-      ("--girls Ana,Ana", "--girls", "Ana"),
-      ("--girls Alex --boys Alex", "--boys", "Alex"),
-      ("--girls Nora", "--girls", "Nora{advice}"),
-      ("--boys Nora", "--boys", "Nora{advice}"),
-      ("--girls Ana,Max", "--girls", "Max{advice}"),
-      ("--boys Al,Bo,Ed,Jo,ruth", "--boys", "ruth{advice}"),
-      ("--girls Ana,Bea,LUIS", "--girls", "LUIS{advice}"),
-      ("--girls Ana,Bea,Eva,Jo,EMIL", "--girls", "EMIL{advice}"),  // Emil is listed before her.
-      ("--girls Esme --boys Esme", "--boys", "Esme"),  // She's given the name that she had.
-      ("--girls Nora,Nora", "--girls", "Nora{advice}"),
-      ("--girls Ana,Bea,Eva,Jo,Mia,Al --boys Al,Al", "--boys", "Al"),
-      ("--girls Zoé,Zoe\u{301}", "--girls", "\"Zoé\""),
-    )
-    expect_refusal("-l easy -s 7 {options}", "{option}: {shared_name} {ending}")
+    expect run_command("--seed 7 --paper letter --out page.svg --key page.svg")
+      == CommandResult { exit_code: 2, stderr: "family-tree: page.svg is named for two outputs\n" }
+
+    expect read_file("page.svg") == run_command("--seed 7 --paper letter").stdout
   })
 }
+
+test "the relations never replace the sheet or the key" with scenarios {
+  with_tool(() => {
+    expect run_command("--seed 7 -o sheet.svg -k key.svg") == CommandResult {}
+    name = each("sheet.svg", "key.svg")
+    saved = read_file("{name}")
+    expect run_command("--seed 7 -o sheet.svg -k key.svg -r {name}")
+      == CommandResult { exit_code: 2, stderr: "family-tree: {name} is named for two outputs\n" }
+
+    expect read_file("{name}") == saved
+  })
+}
+
+// ---- A teacher's names that are accepted
 
 test "with either option, the line with the seed ends in own names on both pages" with scenarios {
   with_tool(() => {
@@ -262,18 +250,6 @@ test "with either option, the line with the seed ends in own names on both pages
     for name in ["sheet.svg", "key.svg"] {
       expect read_file("{name}")?.contains(">3 generations · easy · seed 7 · {ending}<") == true
     }
-  })
-}
-
-test "names that differ only in capitals or accents are refused" with scenarios {
-  with_tool(() => {
-    (options, option, ending) = each(
-      ("--language es --girls Sofía", "--girls", "\"Sofía\"{advice}"),
-      ("--level easy --girls RUTH", "--girls", "RUTH{advice}"),
-      ("--level easy --girls Noël,Ana --boys NOEL", "--boys", "NOEL"),
-      ("--girls Lætitia,Laetitia", "--girls", "\"Lætitia\""),
-    )
-    expect_refusal("--seed 7 {options}", "{option}: {shared_name} {ending}")
   })
 }
 
@@ -328,19 +304,12 @@ test "however names are typed, each is checked, and they're used in order until 
   })
 }
 
-test "for every other option, the last wins" with scenarios {
+test "with a seed, a name may be repeated if it goes unused, or given if it's replaced"
+    with scenarios {
   with_tool(() => {
-    earlier = "-s 8 -g 4 -l hard -p letter --language fr -o a -k b -r c"
-    later = "-s 7 -g 3 -l easy -p a4 --language en -o d -k e -r f"
-    expect run_command("{earlier} {later}") == CommandResult {}
-    expect run_command("-s 7 -l easy -o sheet.svg -k key.svg -r pairs.txt") == CommandResult {}
-    for (first, last, alone) in [
-      ("a", "d", "sheet.svg"),
-      ("b", "e", "key.svg"),
-      ("c", "f", "pairs.txt"),
-    ] {
-      expect read_file(first) is none and read_file(last) == read_file(alone)
-    }
+    expect run_command("-l easy -s 7 --girls Ana,Bea,Eva,Jo,Mia,ANA")
+      == run_command("-l easy -s 7 --girls Ana,Bea,Eva,Jo,Mia")
+    expect run_command("-l easy -s 7 --girls Grace,Esmé -o sheet.svg") == CommandResult {}
   })
 }
 
@@ -370,6 +339,56 @@ test "without a seed, names always get a puzzle, and its seed makes it again" wi
   })
 }
 
+// ---- A teacher's names that are refused
+
+test "a wrong name is refused, even if it's unused, and nothing is written" with scenarios {
+  with_tool(() => {
+    (options, named) = each(
+      ("--boys Juan,Christopher", "--boys: Christopher"),
+      ("--girls Ana,,Marta", "--girls: \"\""),
+      ("--girls ''", "--girls: \"\""),
+      ("--level easy --boys Raúl,Juan,Iker,Al,Pedro,Mateo,R2D2", "--boys: R2D2"),
+      ("--girls Ana --boys Björn", "--boys: \"Björn\""),
+      ("--girls 'Ana María' --boys Juan", "--girls: \"Ana María\""),
+      ("--girls -Ana", "--girls: -Ana"),
+    )
+    expect_refusal("--seed 7 {options}", "{named} {not_a_name}")
+  })
+}
+
+// This puzzle has Esme, Grace, Nora, Olive and Ruth, and Arthur, Diego, Emil, Luis and Max.
+test "names that would give two people the same one are refused" with scenarios {
+  with_tool(() => {
+    (options, option, ending) = each(
+      ("--girls Ana,Ana", "--girls", "Ana"),
+      ("--girls Alex --boys Alex", "--boys", "Alex"),
+      ("--girls Nora", "--girls", "Nora{advice}"),
+      ("--boys Nora", "--boys", "Nora{advice}"),
+      ("--girls Ana,Max", "--girls", "Max{advice}"),
+      ("--boys Al,Bo,Ed,Jo,ruth", "--boys", "ruth{advice}"),
+      ("--girls Ana,Bea,LUIS", "--girls", "LUIS{advice}"),
+      ("--girls Ana,Bea,Eva,Jo,EMIL", "--girls", "EMIL{advice}"),  // Emil is listed before her.
+      ("--girls Esme --boys Esme", "--boys", "Esme"),  // She's given the name that she had.
+      ("--girls Nora,Nora", "--girls", "Nora{advice}"),
+      ("--girls Ana,Bea,Eva,Jo,Mia,Al --boys Al,Al", "--boys", "Al"),
+      ("--girls Zoé,Zoe\u{301}", "--girls", "\"Zoé\""),
+    )
+    expect_refusal("-l easy -s 7 {options}", "{option}: {shared_name} {ending}")
+  })
+}
+
+test "names that differ only in capitals or accents are refused" with scenarios {
+  with_tool(() => {
+    (options, option, ending) = each(
+      ("--language es --girls Sofía", "--girls", "\"Sofía\"{advice}"),
+      ("--level easy --girls RUTH", "--girls", "RUTH{advice}"),
+      ("--level easy --girls Noël,Ana --boys NOEL", "--boys", "NOEL"),
+      ("--girls Lætitia,Laetitia", "--girls", "\"Lætitia\""),
+    )
+    expect_refusal("--seed 7 {options}", "{option}: {shared_name} {ending}")
+  })
+}
+
 test "without a seed, a name that's given twice is refused, even if it might go unused"
     with scenarios {
   with_tool(() => {
@@ -381,14 +400,5 @@ test "without a seed, a name that's given twice is refused, even if it might go 
       ("--girls Ana,Ana", "--girls", "Ana"),
     )
     expect_refusal("--level easy {options}", "{option}: {shared_name} {name}")
-  })
-}
-
-test "with a seed, a name may be repeated if it goes unused, or given if it's replaced"
-    with scenarios {
-  with_tool(() => {
-    expect run_command("-l easy -s 7 --girls Ana,Bea,Eva,Jo,Mia,ANA")
-      == run_command("-l easy -s 7 --girls Ana,Bea,Eva,Jo,Mia")
-    expect run_command("-l easy -s 7 --girls Grace,Esmé -o sheet.svg") == CommandResult {}
   })
 }
