@@ -5,6 +5,7 @@ every language a phrase is kept in English order, so "el padre de mi primo" is "
 `sex_of` gives a word's sex.
 """
 import re
+import unicodedata
 
 
 class English:
@@ -158,7 +159,12 @@ class Spanish(Romance):
 
 
 def elided(text):
-    return re.sub(r"^(l|d)[ae] (?=[aeiouAEIOU])", r"\1'", re.sub(r"^(m|t)a (?=[aeiou])", r"\1on ", text))
+    """Changes a French phrase's first word if a vowel follows it. H and Y don't count as vowels."""
+    first, rest = text.split(" ", 1)
+    before_a_vowel = {"la": "l'", "le": "l'", "de": "d'", "ma": "mon ", "ta": "ton "}
+    if first in before_a_vowel and unicodedata.normalize("NFD", rest)[0].lower() in "aeiouæœ":
+        return before_a_vowel[first] + rest
+    return text
 
 
 class French(Romance):

@@ -147,3 +147,8 @@ for code, language in LANGUAGES.items():
     marked = " ".join(check_each(mark, usual_recipes() + CROWDED, language=code).values())
     for kind in [*language.only_fits, language.by_way_of, *language.taken, language.neither, language.clue_says]:
         assert re.search(kind.replace("{}", "[^.]+"), marked), f"no key said '{kind}', so try more seeds"
+
+# French elides "de" before a teacher's name that starts with an accented vowel too.
+accented = ["Éloïse", "Ælis", "Ÿsé", "Hélène"], ["Émile", "Œdipe", "Íñigo", "Yves"]
+marked = " ".join(check_each(mark, CROWDED, language="fr", names=accented).values())
+assert "d'Émile" in marked, "no key said d'Émile, so try more seeds"

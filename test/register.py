@@ -2,8 +2,8 @@
 """Holds the outputs that have a teacher's names against those without, in each language."""
 import itertools
 import re
-import unicodedata
 
+from languages import LANGUAGES
 from pages import CROWDED, LONG_NAMES, SVG, Sheet, Tree, check_each, of_class, usual_recipes, words_in
 
 GIRLS = "Hélène Inès Yvonne Éloïse ana Anaïs ÁNGELES Ælis Ÿsé Úrsula Çelia Ève".split()
@@ -20,9 +20,7 @@ def with_new_names(text, new_names):
         of, name = found[1], new_names.get(found[2])
         if not name:
             return found[0]
-        if of and language == "fr":
-            of = "d'" if unicodedata.normalize("NFD", name)[0].lower() in "aeiouæœ" else "de "
-        return (of or "") + name
+        return LANGUAGES[language].of(name) if of else name
 
     return re.sub(r"\b(de |d')?([A-Z]\w+)", replaced, text)
 
