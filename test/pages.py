@@ -184,7 +184,7 @@ def usual_recipes():
 # The first has the most remarks that there can be. On Letter, their sheets and keys are all shrunk.
 CROWDED = [(4, "hard", 312), (4, "hard", 100_082)]
 
-# The owner's class for the first of those.
+# Girls' and boys' names for the first of those, most of them long.
 LONG_NAMES = (
     "Wilhelmina Margarita Guadalupe Alexandra Jo Madeleine Emmanuelle".split(),
     "Maximilian Mohammed Guillermo Alessandro Christophe Muhammad Abdoulaye Sebastián Al Montgomery".split(),

@@ -6,7 +6,7 @@ import re
 from languages import ENGLISH, LANGUAGES
 from pages import CROWDED, SVG, Sheet, Tree, check_each, of_class, usual_recipes, words_in
 
-# The owner's table, with the English word for a man added.
+# Each kinship word for a woman and for a man, in English, Spanish and French.
 TABLE = """
 mother, father|madre, padre|mère, père
 daughter, son|hija, hijo|fille, fils

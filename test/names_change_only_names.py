@@ -15,7 +15,7 @@ def listed(sheet):
     return [[name for name in sheet.sex if sheet.sex[name] == sex] for sex in [0, 1]]
 
 
-def with_new_names(text, new_names):
+def with_new_names(text, new_names, language):
     def replaced(found):
         of, name = found[1], new_names.get(found[2])
         if not name:
@@ -34,29 +34,34 @@ def texts(page):
 
 
 def compare(plain, made, given):
+    language = plain.language
     crib = Sheet(plain.sheet, language)
     new_names = {old: new for olds, news in zip(listed(crib), given) for old, new in zip(olds, news)}
-    assert made.relations == with_new_names(plain.relations, new_names), "the relations differ"
+    assert made.relations == with_new_names(plain.relations, new_names, language), "the relations differ"
     for old, new in [(plain.sheet, made.sheet), (plain.key, made.key)]:
         assert Tree(new).drawing() == Tree(old).drawing(), "the trees differ"
         for was, now in zip(texts(old), texts(new), strict=True):
-            expected = with_new_names(was, new_names) + (" · own names" if " · seed " in was else "")
+            expected = with_new_names(was, new_names, language) + (" · own names" if " · seed " in was else "")
             assert now == expected, f"it says\n{now}\nand not\n{expected}"
 
     sheet = Sheet(made.sheet, language)
     assert list(sheet.answers({sheet.baby: sheet.tree.cradle})) == [Tree(made.key).written]
 
 
-def check(plain):
+def check(plain, classes):
     recipe = plain.generations, plain.level, plain.seed
 
     # The puzzle's own names will do too, if they all change hands.
-    women, men = listed(Sheet(plain.sheet, language))
+    women, men = listed(Sheet(plain.sheet, plain.language))
     everyone = men + women
     for given in [next(classes), (everyone[: len(women)], everyone[len(women) :])]:
-        check_each(lambda made: compare(plain, made, given), [recipe], plain.paper, language, given)
+        check_each(lambda made: compare(plain, made, given), [recipe], plain.paper, plain.language, given)
 
 
-classes = itertools.cycle(CLASSES)
-for language, paper in [("en", "letter"), ("es", "a4"), ("fr", "a4")]:
-    check_each(check, usual_recipes()[::5] + CROWDED, paper, language)
+def main():
+    classes = itertools.cycle(CLASSES)
+    for language, paper in [("en", "letter"), ("es", "a4"), ("fr", "a4")]:
+        check_each(lambda plain: check(plain, classes), usual_recipes()[::5] + CROWDED, paper, language)
+
+
+main()
