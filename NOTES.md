@@ -54,19 +54,20 @@
   letter with a separately typed accent counts as one, and is written as one. Spaces, tabs and no-break
   spaces around a name are ignored.
 - With `--seed`, I may repeat a name that goes unused, or give one that my names replace.
-- A refusal names just one of my names. Without `--seed`, that's the first to repeat an earlier one,
-  reading the girls before the boys.
+- Without `--seed`, a name that I give twice, in one list or across both, is refused even if it might
+  go unused.
+- A refusal writes nothing, and gives the option and just one of my names. Without `--seed`, that's the
+  first to repeat an earlier one, reading the girls before the boys. It advises more names or another
+  seed only if the clash is with someone who keeps the program's name.
 - A name is set smaller only under a face or in a place on the key, and only if it's too long there.
 
 ### Pages and files
-- The line with the seed is in English on every page. It adds ` · es` or ` · fr`, and then
-  ` · own names` if I gave any.
+- Messages and the line with the seed are in English, whatever the language. That line adds ` · es` or
+  ` · fr`, and then ` · own names` if I gave any, since its key needs the same names.
 - Places are lettered in reading order, without I and O.
 - A page is upright, and its SVG gives the paper's size: 210 by 297 mm for A4, or 8.5 by 11 inches for
   Letter.
-- A page that would be too tall for its paper is shrunk evenly to fit.
-- Text is never stretched to fit, so in a font wider than Helvetica, Arial or Liberation Sans, lines
-  may overlap or run off the page.
+- A page that would be too tall for its paper is shrunk evenly to fit. Text is never stretched.
 - Outputs are written in the order sheet, key, relations, and replace files that are there. If one
   fails, the earlier ones stay.
 - If two outputs would go to the same file, the first stays. That counts a printed sheet, wherever the
